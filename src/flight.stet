@@ -1,0 +1,147 @@
+// The balloon itself: what the crew can do to her, and what an hour of weather does.
+//
+// A cubic metre of gas lifts a kilogram, or a little more when it's warm. She floats 20 m higher
+// for each kilogram of lift to spare, and takes time to get there.
+import ./calendar { Hour, watch_hours }
+import ./land { Position }
+import ./load { Item, Load, is_no_more }
+import ./weather { Weather, Wind, layer_at }
+
+pub const gas_at_launch = 1145
+pub const metres_per_kg = 20
+pub const climb_per_hour = 600
+
+const grams_per_metre = 1000 / metres_per_kg
+
+type Gas = Int where 0 <= it <= gas_at_launch
+
+pub type Ending = arrived | grounded | blown_away
+
+pub type Flight {
+  pub readonly weather: Weather,
+  pub readonly hour: Hour = 0,
+  pub readonly position: Position = land.launch_field,
+  pub readonly height: Int,
+  pub readonly gas: Gas = gas_at_launch,
+  pub readonly load: Load = Load.full(),
+  pub readonly ending: Ending? = none,
+}
+  claim every method { has_gained_nothing(self, old self) }
+
+pub spec fn has_gained_nothing(now: Flight, before: Flight) -> Bool {
+  now.gas <= before.gas and is_no_more(now.load, before.load)
+}
+
+pub fn Flight.launch(weather: Weather) -> Flight {
+  Flight { weather, height: (gas_at_launch - Load.full().kg()) * metres_per_kg }
+}
+
+// The height at which her lift would just carry her load. Below the ground, she can't stay up.
+pub fn Flight.balance_height(self) -> Int {
+  // It's the listed load that she carries: the lift to spare is within a metre's worth of this.
+  claim 0
+    <= @gas * (1000 + @weather.warmth(@hour))
+      - 1000 * @load.entries().sum(entry => entry.kg)
+      - 50 * result
+    < 50
+
+  (@gas * (1000 + @weather.warmth(@hour)) - 1000 * @load.kg()).floor_div(grams_per_metre)
+}
+
+// The crew can't bear the air above this height.
+pub fn Flight.ceiling(self) -> Int {
+  if @load.has(:furs) { 4900 } else { 3500 }
+}
+
+pub type Order = drop_sand(Size) | jettison(Item) | vent(Size) | release_test_balloon
+
+pub data NotEnoughGas {}
+
+// An order takes no time. She answers it over the hours that follow.
+pub fn Flight.obey(edit self, order: Order) {
+  claim self == Flight { ..old self, gas: @gas, load: @load }
+  claim if fails { self == old self }
+  claim succeeds == match order {
+    :drop_sand(kg) => kg <= old @load.sand
+    :jettison(item) => (old @load).has(item)
+    :vent(volume) => volume <= old @gas
+    :release_test_balloon => old @load.test_balloons > 0
+  }
+
+  claim if succeeds {
+    (old @gas - @gas, (old @load).kg() - @load.kg()) == match order {
+      :drop_sand(kg) => (0, kg)
+      :jettison(item) => (0, item.kg)
+      :vent(volume) => (volume, 0)
+      :release_test_balloon => (0, 1)
+    }
+  }
+
+  match order {
+    :drop_sand(kg) => @load.drop_sand(kg)
+    :jettison(item) => @load.jettison(item)
+    :vent(volume) => @gas = Gas.of(@gas - volume) else fail NotEnoughGas {}
+    :release_test_balloon => @load.release_test_balloon()
+  }
+}
+
+pub fn Flight.fly_watch(edit self) {
+  for _ in 0..watch_hours {
+    if @ending is none { @fly_hour() }
+  }
+}
+
+pub fn Flight.fly_hour(edit self) {
+  require @ending is none
+  claim @hour == old @hour + 1 and @load == old @load and @weather == old @weather
+
+  // She moves by exactly the wind at the height that she has reached, unless she has touched down.
+  claim if @height > (old @position).terrain().height {
+    Wind { east: @position.east - old @position.east, north: @position.north - old @position.north }
+      == @weather.wind(old @hour, layer_at(@height))
+  } else {
+    @position == old @position and @ending == :grounded
+  }
+
+  // She heads for her balance height, by up to 600 m.
+  claim if @height > (old @position).terrain().height {
+    @height == min(max(@balance_height(), old @height - 600), old @height + 600)
+  }
+
+  // She never flies on through the ground.
+  claim if @ending is none { @height > @position.terrain().height }
+
+  blowing_at = @hour
+  @hour += 1
+  @lose_gas()
+  ground = @position.terrain().height
+  @height = max(@next_height(), ground)
+  if @height == ground {
+    @ending = :grounded
+    return
+  }
+
+  drift = @weather.wind(blowing_at, layer_at(@height))
+  @position = Position { east: @position.east + drift.east, north: @position.north + drift.north }
+  @ending = ending_at(@position, @height)
+}
+
+fn Flight.next_height(self) -> Int {
+  @balance_height().clamp(@height - climb_per_hour, @height + climb_per_hour)
+}
+
+// Gas seeps through the silk, and the crew valves off whatever would lift them past their ceiling.
+fn Flight.lose_gas(edit self) {
+  if @hour % 2 == 0 and @gas > 0 { @gas -= 1 }
+  if @next_height() > @ceiling() {
+    bearable = (@ceiling() * grams_per_metre + 1000 * @load.kg()) / (1000 + @weather.warmth(@hour))
+    @gas = min(@gas, bearable)
+  }
+}
+
+fn ending_at(position: Position, height: Int) -> Ending? {
+  if not position.is_on_chart() { return :blown_away }
+  if position.terrain() is :far_coast { return :arrived }
+  if height <= position.terrain().height { return :grounded }
+  none
+}
