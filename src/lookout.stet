@@ -1,0 +1,83 @@
+// The navigator's reckoning of what will happen if the crew does nothing. It flies a copy of the
+// real flight, so that the warning and the weather can't disagree.
+import ./calendar { Hour, time_of_day, watch_hours }
+import ./flight { Flight }
+import ./land { Terrain }
+
+// The last watch that begins before nightfall.
+pub const evening_watch = 16
+
+pub type Cause = cooling | high_ground | too_heavy | edge_of_chart
+
+pub data Warning { cause: Cause, hour: Hour, terrain: Terrain }
+
+// From the evening watch on, the reckoning runs to 08:00, when the sun has undone the night's
+// cooling. It's never shorter than two watches, which leaves time to climb.
+fn watches_ahead(hour: Hour) -> Int {
+  time = time_of_day(hour)
+  if time >= evening_watch { (24 + calendar.launch_time - time).ceil_div(watch_hours) } else { 2 }
+}
+
+fn after_watch(flight: Flight) -> Flight {
+  var later = copy flight
+  later.fly_watch()
+  later
+}
+
+fn reckon(flight: Flight) -> Flight {
+  watches = watches_ahead(flight.hour)
+  var later = after_watch(after_watch(flight))
+  if watches > 2 { later = after_watch(later) }
+  if watches > 3 { later = after_watch(later) }
+  later
+}
+
+fn is_lost(flight: Flight) -> Bool { flight.ending is some(:grounded | :blown_away) }
+
+spec fn is_flying_or_across(flight: Flight) -> Bool {
+  flight.ending is none or flight.ending == :arrived
+}
+
+pub fn warning(flight: Flight) -> Warning? {
+  // At 16:00 there's a warning just when four watches with no orders would end badly.
+  claim if time_of_day(flight.hour) == 16 {
+    (result is none)
+      == is_flying_or_across(after_watch(after_watch(after_watch(after_watch(flight)))))
+  }
+
+  // At any hour, silence means that the next watch is safe.
+  claim if result is none { is_flying_or_across(after_watch(flight)) }
+
+  end = reckon(flight)
+  if not is_lost(end) { return none }
+  Warning { cause: cause_of(flight, end), hour: end.hour, terrain: end.position.terrain() }
+}
+
+fn cause_of(now: Flight, end: Flight) -> Cause {
+  if end.ending == :blown_away { return :edge_of_chart }
+
+  ground = end.position.terrain().height
+  has_cooled = now.weather.warmth(end.hour) < now.weather.warmth(now.hour)
+  if has_cooled and now.balance_height() > ground >= end.balance_height() { return :cooling }
+  if ground >= now.height { :high_ground } else { :too_heavy }
+}
+
+// The least sand that would lift the warning, or none if sand alone can't. Each weight is tried,
+// since more isn't always safer: it may lift her into a wind that blows toward a mountain.
+pub fn sand_needed(flight: Flight) -> Size? {
+  claim if result is some(kg) {
+    kg <= flight.load.sand and warning(after_dropping(flight, kg)) is none
+  }
+
+  for kg in 0..=flight.load.sand {
+    if warning(after_dropping(flight, kg)) is none { return kg }
+  }
+
+  none
+}
+
+fn after_dropping(flight: Flight, kg: Size) -> Flight {
+  var lighter = copy flight
+  lighter.obey(:drop_sand(kg)) catch _ { panic("only sand that's aboard is tried") }
+  lighter
+}
