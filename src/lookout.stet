@@ -81,3 +81,15 @@ fn after_dropping(flight: Flight, kg: Size) -> Flight {
   lighter.obey(:drop_sand(kg)) catch _ { panic("only sand that's aboard is tried") }
   lighter
 }
+
+// The flight as it's expected to be at the end of each watch in the reckoning.
+pub fn expected_watches(flight: Flight) -> List<Flight> {
+  var later = copy flight, expected = List<Flight>()
+  for _ in 0..watches_ahead(flight.hour) {
+    if later.ending is not none { break }
+    later.fly_watch()
+    expected.push(later)
+  }
+
+  expected
+}

@@ -1,0 +1,52 @@
+// The conversation: a line comes in, and some lines go out.
+import ./command { Command }
+import ./expedition { Expedition }
+import ./flight { Order, has_gained_nothing }
+import ./load
+import ./report
+import ./story
+
+pub type Game { expedition: Expedition, has_quit: Bool = false }
+  claim every method {
+    has_gained_nothing(@expedition.flight, old @expedition.flight)
+  }
+
+const prompt = "Your orders? (drop, vent, wait, help)\n"
+
+pub fn Game.new(seed: u32) -> Game { Game { expedition: Expedition.start(seed) } }
+
+pub fn Game.is_over(self) -> Bool { @has_quit or @expedition.flight.ending is not none }
+
+pub fn Game.opening(self) -> Text {
+  story.opening(@expedition.flight.weather.seed) + "\n" + report.status(@expedition) + prompt
+}
+
+pub fn Game.respond(edit self, line: Str) -> Text {
+  require not @is_over()
+
+  if line.is_blank() { return prompt }
+  given = command.parse(line) catch mistake { return "{mistake.message}\n" }
+  match given {
+    :order(order) => @give_order(order)
+    :wait => @wait()
+    :look => report.status(@expedition)
+    :load => report.load_list(@expedition.flight.load)
+    :help => story.help
+    :quit => {
+      @has_quit = true
+      story.abandoned
+    }
+  }
+}
+
+fn Game.give_order(edit self, order: Order) -> Text {
+  @expedition.obey(order) catch _ { return story.refusal(order, @expedition.flight) }
+  now = @expedition.flight
+  story.order_done(order) + report.stores(now) + report.outlook(now)
+}
+
+fn Game.wait(edit self) -> Text {
+  @expedition.fly_watch()
+  if @expedition.flight.ending is some(ending) { return "\n" + story.ending(@expedition, ending) }
+  "\n" + report.status(@expedition) + prompt
+}

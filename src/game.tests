@@ -1,0 +1,79 @@
+import ./load { Item }
+
+type Amount = Int where 1 <= it <= 120
+type Step = drop(Amount) | jettison(Item) | vent(Amount) | wait | wait_again | say(Text)
+
+fn Step.line(self) -> Text {
+  match self {
+    :drop(kg) => "drop {kg}"
+    :jettison(item) => "drop {item.name}"
+    :vent(volume) => "vent {volume}"
+    :wait | :wait_again => "wait"
+    :say(text) => text
+  }
+}
+
+// Reads the number out of a line such as "  wicker car   85 kg".
+fn listed_kg(line: Str) -> Int {
+  [.., kg, "kg"] = line.words().list() else panic("not a line of the load")
+  kg.replace(",", "").to_int() else panic("not a weight")
+}
+
+test "the printed load adds up, and is lighter by just what went over" (
+  seed: u32,
+  steps: List<Step>,
+) {
+  var game = Game(seed), expected = 1102
+  for step in steps {
+    reply = game.respond(step.line())
+    if game.is_over() { return }
+    if reply.starts_with("You pour") { expected -= listed_kg(reply.cut_text(" of sand").0) }
+    if step is :jettison(item) and not reply.contains("already") { expected -= item.kg }
+    if step is :say(_) { expected = game.expedition.flight.load.kg() }
+
+    weights = game.respond("load").lines().map(listed_kg)
+    expect weights.last() == expected
+    expect weights[..weights.size - 1].sum() == expected
+  }
+}
+
+test "the evening report warns just when the night would end the flight" (
+  seed: u32,
+  dropped: Amount,
+) {
+  var game = Game(seed)
+  _ = game.respond("drop {dropped}")
+  while not game.is_over() {
+    shown = game.respond("wait")
+    if not shown.contains("16:00: the evening watch") { continue }
+
+    var night = copy game
+    for _ in 0..4 {
+      if not night.is_over() { _ = night.respond("wait") }
+    }
+
+    is_lost = night.expedition.flight.ending is some(:grounded | :blown_away)
+    expect shown.contains("WARNING") == is_lost
+    expect shown.contains("The cooling won't bring her down") == not is_lost
+  }
+}
+
+test "an order given after the evening report brings its own warning" {
+  var game = Game(1)
+  for line in ["drop 20", "wait"] { _ = game.respond(line) }
+  expect not game.respond("wait").contains("WARNING")
+  expect game.respond("vent 55").contains("WARNING: The night's cooling will bring her down")
+  expect not game.respond("drop 55").contains("WARNING")
+}
+
+test "an order that can't be carried out spends nothing" {
+  (line, reply) = each(
+    ("drop 301", "You have 300 kg of sand."),
+    ("vent 1146", "The envelope holds only 1,145 m3."),
+    ("drop -5", "Drop what?"),
+    ("fly to the moon", "The crew doesn't know"),
+  )
+  var game = Game(1)
+  expect game.respond(line).starts_with(reply)
+  expect game.expedition.flight == Game(1).expedition.flight
+}

@@ -1,0 +1,82 @@
+// The expedition's prose.
+import ./expedition { Expedition }
+import ./flight { Ending, Flight, Order }
+import ./land
+import ./load { Item }
+import ./words { offset, paragraph }
+
+pub fn opening(seed: u32) -> Text {
+  """
+    ACROSS BY BALLOON (weather no. {seed})
+
+    Nobody has crossed Orrowen by air. You mean to, in the Perseverance, with
+    Ottoline Marsh to navigate and old Bram Tully to work the valve. A brass band
+    is waiting at Port Aurel, on the Amber Coast, 2,800 km to the east.
+
+    She has no rudder. Each layer of air blows its own way, so you steer by
+    rising and sinking. To rise you drop weight, to sink you vent gas, and you
+    will never see either again. The ropes are off.
+
+    """
+}
+
+pub const help = """
+  drop 10       drop 10 kg of sand; each kilogram lifts her 20 m
+  drop anchor   throw something else overboard
+  vent 10       let out 10 m3 of gas; each sinks her about 20 m
+  wait          fly the watch, which is four hours
+  look, load    show where you are, or all that she carries
+  quit          give up the expedition
+
+  Orders take no time, so give as many as you like before you wait. The sun
+  lifts her by day, the night lets her down, and a little gas always seeps away.
+  Reach the Amber Coast without touching the ground. d, v, w and l are short
+  for drop, vent, wait and look.
+
+  """
+
+pub const abandoned = "You pull the rip line, and leave Orrowen for somebody else to cross.\n"
+
+table farewell(item: Item) -> Str {
+  :anchor     => "The anchor goes over. Landing is now a problem for another day."
+  :mail       => "The mailbag bursts, and four thousand letters set out on their own."
+  :gramophone => "Bram winds the gramophone first. You can hear the waltz for a long way down."
+  :stove      => "The spirit stove goes over. There will be no more tea."
+  :furs       => "The furs flap away like bears. Nobody can now stand the cold above 3,500 m."
+  :theodolite => "Ottoline wipes the theodolite's lens, and drops it without a word."
+  :picnic     => "The picnic basket finally goes overboard, with the plum cake still uncut."
+}
+
+pub fn order_done(order: Order) -> Text {
+  paragraph(match order {
+    :drop_sand(kg) => "You pour {kg} kg of sand over the side."
+    :jettison(item) => farewell(item)
+    :vent(volume) => "Bram hauls on the valve line, and {volume.with_commas()} m3 of gas sighs out."
+    :release_test_balloon => "A test balloon wobbles up past the envelope."
+  })
+}
+
+pub fn refusal(order: Order, now: Flight) -> Text {
+  paragraph(match order {
+    :drop_sand(_) => "You have {now.load.sand} kg of sand. Type load to see what else could go."
+    :jettison(item) => "You have already dropped the {item.title}."
+    :vent(_) => "The envelope holds only {now.gas.with_commas()} m3."
+    :release_test_balloon => "The test balloons are all gone."
+  })
+}
+
+pub fn ending(expedition: Expedition, how: Ending) -> Text {
+  end = expedition.flight
+  terrain = end.position.terrain()
+  scene = match how {
+    :arrived => "Surf ahead! You pull the rip line over the Amber Coast. Orrowen is crossed."
+    :blown_away =>
+      "The last of the chart slides away. Days later, a whaler picks up all three of you."
+    :grounded if terrain.is_water() => "She settles into {terrain.title}. Wicker floats, it turns "
+      + "out, for just as long as it takes a fishing boat to come."
+    :grounded => "She comes down in {terrain.title}, and won't rise again. Nobody is hurt, but "
+      + "it's a long walk."
+  }
+
+  paragraph(scene) + "Port Aurel lies {offset(end.position, land.port_aurel)}.\n"
+}

@@ -1,0 +1,23 @@
+// Small pieces of wording that several reports share.
+import unicode/wrapping
+import ./land { Position }
+
+const line_width = 78.0
+
+// Wraps the text to fit a terminal. Each line ends with a newline, as in every report.
+pub fn paragraph(text: Str) -> Text {
+  wrapping.at_spaces(text, line_width, line => F64(line.size)).join("\n") + "\n"
+}
+
+pub fn metres(height: Int) -> Text { "{height.with_commas()} m" }
+
+// Where `to` lies, as seen from `from`.
+pub fn offset(from: Position, to: Position) -> Text {
+  east = to.east - from.east
+  north = to.north - from.north
+  "{east.abs().with_commas()} km {if east < 0 { "west" } else { "east" }} and "
+    + "{north.abs().with_commas()} km {if north < 0 { "south" } else { "north" }}"
+}
+
+expect offset(Position { east: 0, north: 9 }, Position { east: 1200, north: 2 })
+  == "1,200 km east and 7 km south"
