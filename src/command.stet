@@ -19,6 +19,7 @@ pub fn parse(line: Str) -> Command {
       :order(:vent(parse_amount(volume) else fail Mistake.vent_how_much))
     }
     ["vent" | "v", ..] => fail Mistake.vent_how_much
+    ["test" | "t"] => :order(:release_test_balloon)
     ["wait" | "w"] => :wait
     ["look" | "l"] => :look
     ["load"] => :load

@@ -1,18 +1,52 @@
 // A flight, with what its crew has learned and written down.
+import ./calendar { is_daylight }
 import ./flight { Flight, Order, has_gained_nothing }
-import ./weather { Weather }
+import ./weather { Layer, Weather, Wind, layer_at, spell }
 
-pub type Expedition { pub readonly flight: Flight }
+pub type Expedition {
+  pub readonly flight: Flight,
+  known_layers: Set<Layer> = Set(),  // Those that were seen or felt in this spell of weather.
+}
   claim every method { has_gained_nothing(@flight, old @flight) }
 
 pub fn Expedition.start(seed: u32) -> Expedition {
-  Expedition { flight: Flight.launch(Weather { seed }) }
+  var expedition = Expedition { flight: Flight.launch(Weather { seed }) }
+  expedition.look_around()
+  expedition
+}
+
+pub fn Expedition.known_wind(self, layer: Layer) -> Wind? {
+  if @known_layers.has(layer) { @flight.weather.wind(@flight.hour, layer) } else { none }
+}
+
+// The layers through which a test balloon could be followed from here.
+fn Expedition.layers_in_view(self) -> List<Layer> {
+  above = Layer.all.filter(layer => layer.floor() > @flight.height)
+  if @flight.load.has(:theodolite) { above } else { copy above.first_items(1) }
+}
+
+pub fn Expedition.has_more_to_learn(self) -> Bool {
+  @layers_in_view().any(layer => not @known_layers.has(layer))
 }
 
 pub fn Expedition.obey(edit self, order: Order) {
-  claim if fails { @flight == old @flight }
+  claim if fails { identical(self, old self) }
 
   @flight.obey(order)
+  if order is :release_test_balloon { @known_layers.extend(@layers_in_view()) }
 }
 
-pub fn Expedition.fly_watch(edit self) { @flight.fly_watch() }
+pub fn Expedition.fly_watch(edit self) {
+  spell_before = spell(@flight.hour)
+  for fix in @flight.fly_watch() { _ = @known_layers.add(layer_at(fix.height)) }
+  if spell(@flight.hour) != spell_before { @known_layers = Set() }
+  @look_around()
+}
+
+// The crew feels the wind that it's in. By day, smoke and shadows show the one along the ground.
+fn Expedition.look_around(edit self) {
+  _ = @known_layers.add(layer_at(@flight.height))
+  if is_daylight(@flight.hour) {
+    _ = @known_layers.add(layer_at(@flight.position.terrain().height))
+  }
+}

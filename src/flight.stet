@@ -48,6 +48,17 @@ pub fn Flight.balance_height(self) -> Int {
   (@gas * (1000 + @weather.warmth(@hour)) - 1000 * @load.kg()).floor_div(grams_per_metre)
 }
 
+// Where the sun and the seepage will have moved her balance by then.
+pub fn Flight.balance_height_after(self, hours: Size) -> Int {
+  var later = copy self
+  for _ in 0..hours {
+    later.hour += 1
+    later.seep()
+  }
+
+  later.balance_height()
+}
+
 // The crew can't bear the air above this height.
 pub fn Flight.ceiling(self) -> Int {
   if @load.has(:furs) { 4900 } else { 3500 }
@@ -85,10 +96,19 @@ pub fn Flight.obey(edit self, order: Order) {
   }
 }
 
-pub fn Flight.fly_watch(edit self) {
+// Where she was at the end of an hour.
+pub data Fix { hour: Hour, position: Position, height: Int }
+
+// Returns her track, which is cut short if the flight ends.
+pub fn Flight.fly_watch(edit self) -> List<Fix> {
+  var track = List<Fix>()
   for _ in 0..watch_hours {
-    if @ending is none { @fly_hour() }
+    if @ending is not none { break }
+    @fly_hour()
+    track.push(Fix { hour: @hour, position: @position, height: @height })
   }
+
+  track
 }
 
 pub fn Flight.fly_hour(edit self) {
@@ -113,7 +133,8 @@ pub fn Flight.fly_hour(edit self) {
 
   blowing_at = @hour
   @hour += 1
-  @lose_gas()
+  @seep()
+  @valve_at_ceiling()
   ground = @position.terrain().height
   @height = max(@next_height(), ground)
   if @height == ground {
@@ -130,9 +151,12 @@ fn Flight.next_height(self) -> Int {
   @balance_height().clamp(@height - climb_per_hour, @height + climb_per_hour)
 }
 
-// Gas seeps through the silk, and the crew valves off whatever would lift them past their ceiling.
-fn Flight.lose_gas(edit self) {
+fn Flight.seep(edit self) {
   if @hour % 2 == 0 and @gas > 0 { @gas -= 1 }
+}
+
+// The crew lets out whatever gas would lift them past their ceiling.
+fn Flight.valve_at_ceiling(edit self) {
   if @next_height() > @ceiling() {
     bearable = (@ceiling() * grams_per_metre + 1000 * @load.kg()) / (1000 + @weather.warmth(@hour))
     @gas = min(@gas, bearable)

@@ -25,7 +25,7 @@ test "a climb takes hours, and each drifts with the layer that she's passing" (s
   weather = Weather { seed }
   var flight = Flight.launch(weather)
   flight.obey(:drop_sand(150))
-  flight.fly_watch()
+  _ = flight.fly_watch()
   expect flight.height == 860 + 4 * 600
 
   winds = [Layer.low, :middle, :middle, :high].map(layer => weather.wind(0, layer))
@@ -35,9 +35,9 @@ test "a climb takes hours, and each drifts with the layer that she's passing" (s
 
 test "left alone she rises by day, sinks by night and seeps" (seed: u32) {
   var flight = floating(seed, Position { east: 1000, north: 600 }, 1500)
-  flight.fly_watch()
+  _ = flight.fly_watch()
   expect flight.height > 1600
-  for _ in 0..4 { flight.fly_watch() }
+  for _ in 0..4 { _ = flight.fly_watch() }
   expect flight.height < 1100
   expect flight.gas == gas_at_launch - 10
 }
@@ -47,7 +47,7 @@ test "the crew valves off gas at the ceiling, which is lower without furs" {
   var flight = floating(1, Position { east: 1000, north: 600 }, 3400)
   flight.obey(:drop_sand(150))
   if not has_furs { flight.obey(:jettison(:furs)) }
-  flight.fly_watch()
+  _ = flight.fly_watch()
   expect ceiling - 40 <= flight.height <= ceiling
   expect flight.gas < gas_at_launch - 50
 }
@@ -56,7 +56,7 @@ test "with no gas she comes down" {
   var flight = launched()
   expect flight.obey(:vent(gas_at_launch + 1)) fails NotEnoughGas {}
   flight.obey(:vent(gas_at_launch))
-  flight.fly_watch()
+  _ = flight.fly_watch()
   expect (flight.ending, flight.hour, flight.height) == (some(:grounded), 2, 100)
 }
 

@@ -5,13 +5,14 @@ import ./flight { Order, has_gained_nothing }
 import ./load
 import ./report
 import ./story
+import ./winds
 
 pub type Game { expedition: Expedition, has_quit: Bool = false }
   claim every method {
     has_gained_nothing(@expedition.flight, old @expedition.flight)
   }
 
-const prompt = "Your orders? (drop, vent, wait, help)\n"
+const prompt = "Your orders? (drop, vent, test, wait, help)\n"
 
 pub fn Game.new(seed: u32) -> Game { Game { expedition: Expedition.start(seed) } }
 
@@ -40,9 +41,12 @@ pub fn Game.respond(edit self, line: Str) -> Text {
 }
 
 fn Game.give_order(edit self, order: Order) -> Text {
+  is_test = order is :release_test_balloon
+  if is_test and not @expedition.has_more_to_learn() { return story.nothing_to_learn }
   @expedition.obey(order) catch _ { return story.refusal(order, @expedition.flight) }
   now = @expedition.flight
-  story.order_done(order) + report.stores(now) + report.outlook(now)
+  sighting = if is_test { winds.chart(@expedition) } else { "" }
+  story.order_done(order) + report.stores(now) + sighting + report.outlook(now)
 }
 
 fn Game.wait(edit self) -> Text {

@@ -1,13 +1,14 @@
 import ./load { Item }
 
 type Amount = Int where 1 <= it <= 120
-type Step = drop(Amount) | jettison(Item) | vent(Amount) | wait | wait_again | say(Text)
+type Step = drop(Amount) | jettison(Item) | vent(Amount) | release | wait | wait_again | say(Text)
 
 fn Step.line(self) -> Text {
   match self {
     :drop(kg) => "drop {kg}"
     :jettison(item) => "drop {item.name}"
     :vent(volume) => "vent {volume}"
+    :release => "test"
     :wait | :wait_again => "wait"
     :say(text) => text
   }
@@ -29,6 +30,7 @@ test "the printed load adds up, and is lighter by just what went over" (
     if game.is_over() { return }
     if reply.starts_with("You pour") { expected -= listed_kg(reply.cut_text(" of sand").0) }
     if step is :jettison(item) and not reply.contains("already") { expected -= item.kg }
+    if reply.starts_with("A test balloon wobbles") { expected -= 1 }
     if step is :say(_) { expected = game.expedition.flight.load.kg() }
 
     weights = game.respond("load").lines().map(listed_kg)
@@ -76,4 +78,12 @@ test "an order that can't be carried out spends nothing" {
   var game = Game(1)
   expect game.respond(line).starts_with(reply)
   expect game.expedition.flight == Game(1).expedition.flight
+}
+
+test "a test balloon isn't spent on winds that are known" {
+  var game = Game(1)
+  expect game.opening().count("km/h") == 1
+  expect game.respond("test").count("km/h") == 5
+  expect game.respond("test") == story.nothing_to_learn
+  expect game.expedition.flight.load.test_balloons == 7
 }

@@ -20,7 +20,7 @@ fn watches_ahead(hour: Hour) -> Int {
 
 fn after_watch(flight: Flight) -> Flight {
   var later = copy flight
-  later.fly_watch()
+  _ = later.fly_watch()
   later
 }
 
@@ -87,7 +87,7 @@ pub fn expected_watches(flight: Flight) -> List<Flight> {
   var later = copy flight, expected = List<Flight>()
   for _ in 0..watches_ahead(flight.hour) {
     if later.ending is not none { break }
-    later.fly_watch()
+    _ = later.fly_watch()
     expected.push(later)
   }
 

@@ -4,8 +4,8 @@ import ./weather { Weather }
 fn at_evening(seed: u32, vented: Size) -> Flight {
   var evening = Flight.launch(Weather { seed })
   evening.obey(:drop_sand(20))
-  evening.fly_watch()
-  evening.fly_watch()
+  _ = evening.fly_watch()
+  _ = evening.fly_watch()
   evening.obey(:vent(vented))
   evening
 }
@@ -27,7 +27,7 @@ test "the sand that's advised gets her through the night, and a kilogram less do
   kg = sand_needed(evening) else panic("there's plenty of sand")
   for (dropped, survives) in [(kg, true), (kg - 1, false)] {
     var night = after_dropping(evening, dropped)
-    for _ in 0..4 { night.fly_watch() }
+    for _ in 0..4 { _ = night.fly_watch() }
     expect (night.ending is none) == survives
   }
 }
@@ -44,7 +44,7 @@ fn causes_met(seed: u32) -> List<Cause> {
   while drifting.ending is none {
     if warning(drifting) is some(found) { causes.push(found.cause) }
     if sand_needed(drifting) is some(kg) { drifting = after_dropping(drifting, kg) }
-    drifting.fly_watch()
+    _ = drifting.fly_watch()
   }
 
   causes

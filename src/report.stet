@@ -5,6 +5,7 @@ import ./flight { Flight }
 import ./land
 import ./load { Load }
 import ./lookout { Warning }
+import ./winds
 import ./words { metres, offset, paragraph }
 
 const watch_names: List<Text> = ["middle", "dawn", "forenoon", "afternoon", "evening", "night"]
@@ -18,6 +19,7 @@ pub fn status(expedition: Expedition) -> Text {
     + "Height {metres(now.height)}, over {terrain.title} ({metres(terrain.height)}).\n"
     + "Port Aurel lies {offset(now.position, land.port_aurel)}.\n"
     + stores(now)
+    + winds.chart(expedition)
     + outlook(now)
 }
 

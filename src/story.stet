@@ -24,26 +24,31 @@ pub const help = """
   drop 10       drop 10 kg of sand; each kilogram lifts her 20 m
   drop anchor   throw something else overboard
   vent 10       let out 10 m3 of gas; each sinks her about 20 m
+  test          release a test balloon, to learn the winds above you
   wait          fly the watch, which is four hours
   look, load    show where you are, or all that she carries
   quit          give up the expedition
 
   Orders take no time, so give as many as you like before you wait. The sun
   lifts her by day, the night lets her down, and a little gas always seeps away.
-  Reach the Amber Coast without touching the ground. d, v, w and l are short
-  for drop, vent, wait and look.
+  The winds hold for about a day, and then all change. One of them always blows
+  east. Reach the Amber Coast without touching the ground. d, v, t, w and l are
+  short for drop, vent, test, wait and look.
 
   """
 
+pub const nothing_to_learn = "A test balloon would show you nothing new, so you keep it.\n"
+
 pub const abandoned = "You pull the rip line, and leave Orrowen for somebody else to cross.\n"
 
-table farewell(item: Item) -> Str {
+table farewell(item: Item) -> Text {
   :anchor     => "The anchor goes over. Landing is now a problem for another day."
   :mail       => "The mailbag bursts, and four thousand letters set out on their own."
   :gramophone => "Bram winds the gramophone first. You can hear the waltz for a long way down."
   :stove      => "The spirit stove goes over. There will be no more tea."
   :furs       => "The furs flap away like bears. Nobody can now stand the cold above 3,500 m."
-  :theodolite => "Ottoline wipes the theodolite's lens, and drops it without a word."
+  :theodolite => "Ottoline drops her theodolite without a word. By eye, she can follow a test "
+    + "balloon only into the next layer."
   :picnic     => "The picnic basket finally goes overboard, with the plum cake still uncut."
 }
 
