@@ -2,7 +2,7 @@
 import ./flight { Order }
 import ./load { Item }
 
-pub type Command = order(Order) | wait | look | load | help | quit
+pub type Command = order(Order) | wait | look | load | log | help | quit
 
 pub table Mistake | message: Str {
   unknown         | "The crew doesn't know that order. Type help for the list."
@@ -23,6 +23,7 @@ pub fn parse(line: Str) -> Command {
     ["wait" | "w"] => :wait
     ["look" | "l"] => :look
     ["load"] => :load
+    ["log"] => :log
     ["help" | "h" | "?"] => :help
     ["quit"] => :quit
     else => fail Mistake.unknown

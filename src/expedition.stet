@@ -3,14 +3,19 @@ import ./calendar { is_daylight }
 import ./flight { Flight, Order, has_gained_nothing }
 import ./weather { Layer, Weather, Wind, layer_at, spell }
 
+// The flight as a watch began, or as it ended for good, and the orders that were then carried out.
+pub data LogEntry { flight: Flight, orders: List<Order> = [] }
+
 pub type Expedition {
   pub readonly flight: Flight,
+  pub readonly log: List<LogEntry>,
   known_layers: Set<Layer> = Set(),  // Those that were seen or felt in this spell of weather.
 }
   claim every method { has_gained_nothing(@flight, old @flight) }
 
 pub fn Expedition.start(seed: u32) -> Expedition {
-  var expedition = Expedition { flight: Flight.launch(Weather { seed }) }
+  launched = Flight.launch(Weather { seed })
+  var expedition = Expedition { flight: launched, log: [LogEntry { flight: launched }] }
   expedition.look_around()
   expedition
 }
@@ -33,6 +38,7 @@ pub fn Expedition.obey(edit self, order: Order) {
   claim if fails { identical(self, old self) }
 
   @flight.obey(order)
+  @log[@log.size - 1].orders.push(order)
   if order is :release_test_balloon { @known_layers.extend(@layers_in_view()) }
 }
 
@@ -41,6 +47,7 @@ pub fn Expedition.fly_watch(edit self) {
   for fix in @flight.fly_watch() { _ = @known_layers.add(layer_at(fix.height)) }
   if spell(@flight.hour) != spell_before { @known_layers = Set() }
   @look_around()
+  @log.push(LogEntry { flight: @flight })
 }
 
 // The crew feels the wind that it's in. By day, smoke and shadows show the one along the ground.

@@ -3,6 +3,7 @@ import ./command { Command }
 import ./expedition { Expedition }
 import ./flight { Order, has_gained_nothing }
 import ./load
+import ./logbook
 import ./report
 import ./story
 import ./winds
@@ -32,6 +33,7 @@ pub fn Game.respond(edit self, line: Str) -> Text {
     :wait => @wait()
     :look => report.status(@expedition)
     :load => report.load_list(@expedition.flight.load)
+    :log => logbook.text(@expedition)
     :help => story.help
     :quit => {
       @has_quit = true

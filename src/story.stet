@@ -27,6 +27,7 @@ pub const help = """
   test          release a test balloon, to learn the winds above you
   wait          fly the watch, which is four hours
   look, load    show where you are, or all that she carries
+  log           read the log
   quit          give up the expedition
 
   Orders take no time, so give as many as you like before you wait. The sun

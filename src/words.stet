@@ -2,11 +2,12 @@
 import unicode/wrapping
 import ./land { Position }
 
-const line_width = 78.0
+const line_width = 78
 
 // Wraps the text to fit a terminal. Each line ends with a newline, as in every report.
-pub fn paragraph(text: Str) -> Text {
-  wrapping.at_spaces(text, line_width, line => F64(line.size)).join("\n") + "\n"
+pub fn paragraph(text: Str, indent: Size = 0) -> Text {
+  lines = wrapping.at_spaces(text, F64(line_width - indent), line => F64(line.size))
+  lines.map(line => "{" ".repeat(indent)}{line}\n").join("")
 }
 
 pub fn metres(height: Int) -> Text { "{height.with_commas()} m" }
