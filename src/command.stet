@@ -2,7 +2,7 @@
 import ./flight { Order }
 import ./load { Item }
 
-pub type Command = order(Order) | wait | look | load | log | help | quit
+pub type Command = order(Order) | wait | look | load | log | map | help | quit
 
 pub table Mistake | message: Str {
   unknown         | "The crew doesn't know that order. Type help for the list."
@@ -24,6 +24,7 @@ pub fn parse(line: Str) -> Command {
     ["look" | "l"] => :look
     ["load"] => :load
     ["log"] => :log
+    ["map" | "m"] => :map
     ["help" | "h" | "?"] => :help
     ["quit"] => :quit
     else => fail Mistake.unknown

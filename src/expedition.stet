@@ -1,6 +1,7 @@
 // A flight, with what its crew has learned and written down.
 import ./calendar { is_daylight }
 import ./flight { Flight, Order, has_gained_nothing }
+import ./land { Position }
 import ./weather { Layer, Weather, Wind, layer_at, spell }
 
 // The flight as a watch began, or as it ended for good, and the orders that were then carried out.
@@ -9,6 +10,7 @@ pub data LogEntry { flight: Flight, orders: List<Order> = [] }
 pub type Expedition {
   pub readonly flight: Flight,
   pub readonly log: List<LogEntry>,
+  pub readonly track: List<Position> = [land.launch_field],
   known_layers: Set<Layer> = Set(),  // Those that were seen or felt in this spell of weather.
 }
   claim every method { has_gained_nothing(@flight, old @flight) }
@@ -44,7 +46,11 @@ pub fn Expedition.obey(edit self, order: Order) {
 
 pub fn Expedition.fly_watch(edit self) {
   spell_before = spell(@flight.hour)
-  for fix in @flight.fly_watch() { _ = @known_layers.add(layer_at(fix.height)) }
+  for fix in @flight.fly_watch() {
+    @track.push(fix.position)
+    _ = @known_layers.add(layer_at(fix.height))
+  }
+
   if spell(@flight.hour) != spell_before { @known_layers = Set() }
   @look_around()
   @log.push(LogEntry { flight: @flight })

@@ -4,6 +4,7 @@ import ./expedition { Expedition }
 import ./flight { Order, has_gained_nothing }
 import ./load
 import ./logbook
+import ./map
 import ./report
 import ./story
 import ./winds
@@ -13,7 +14,7 @@ pub type Game { expedition: Expedition, has_quit: Bool = false }
     has_gained_nothing(@expedition.flight, old @expedition.flight)
   }
 
-const prompt = "Your orders? (drop, vent, test, wait, help)\n"
+const prompt = "Your orders? (drop, vent, test, wait, map, load, log, help)\n"
 
 pub fn Game.new(seed: u32) -> Game { Game { expedition: Expedition.start(seed) } }
 
@@ -34,6 +35,7 @@ pub fn Game.respond(edit self, line: Str) -> Text {
     :look => report.status(@expedition)
     :load => report.load_list(@expedition.flight.load)
     :log => logbook.text(@expedition)
+    :map => map.text(@expedition)
     :help => story.help
     :quit => {
       @has_quit = true

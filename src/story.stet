@@ -27,14 +27,14 @@ pub const help = """
   test          release a test balloon, to learn the winds above you
   wait          fly the watch, which is four hours
   look, load    show where you are, or all that she carries
-  log           read the log
+  map, log      show the chart and its mountains, or read the log
   quit          give up the expedition
 
   Orders take no time, so give as many as you like before you wait. The sun
   lifts her by day, the night lets her down, and a little gas always seeps away.
   The winds hold for about a day, and then all change. One of them always blows
-  east. Reach the Amber Coast without touching the ground. d, v, t, w and l are
-  short for drop, vent, test, wait and look.
+  east. Reach the Amber Coast without touching the ground. The letters d, v, t,
+  w, l and m are short for drop, vent, test, wait, look and map.
 
   """
 
