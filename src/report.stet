@@ -64,8 +64,9 @@ fn danger(warning: Warning) -> Text {
 }
 
 fn advice(now: Flight, warning: Warning) -> Text {
+  // Naming a weight here would do the player's steering, with winds that they haven't measured.
+  if warning.cause is :edge_of_chart { return "Find another wind." }
   if lookout.sand_needed(now) is some(kg) { return "Dropping {kg} kg of sand would prevent it." }
-  if warning.cause is :edge_of_chart { return "Only another wind can prevent it." }
   "Sand alone won't prevent it. Try another wind, or type load to see what else could go."
 }
 
