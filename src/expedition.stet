@@ -1,16 +1,21 @@
 // A flight, with what its crew has learned and written down.
 import ./calendar { is_daylight }
-import ./flight { Flight, Order, has_gained_nothing }
-import ./land { Position }
+import ./flight { Fix, Flight, Order, has_gained_nothing }
+import ./land { Position, Terrain }
+import ./sights { Sight }
 import ./weather { Layer, Weather, Wind, layer_at, spell }
 
-// The flight as a watch began, or as it ended for good, and the orders that were then carried out.
-pub data LogEntry { flight: Flight, orders: List<Order> = [] }
+pub type Discovery = region(Terrain) | sight(Sight)
+
+// The flight between two watches, with what was found on the way and the orders that were then
+// given.
+pub data LogEntry { flight: Flight, discoveries: List<Discovery> = [], orders: List<Order> = [] }
 
 pub type Expedition {
   pub readonly flight: Flight,
   pub readonly log: List<LogEntry>,
   pub readonly track: List<Position> = [land.launch_field],
+  discoveries: List<Discovery> = [:region(:downs)],
   known_layers: Set<Layer> = Set(),  // Those that were seen or felt in this spell of weather.
 }
   claim every method { has_gained_nothing(@flight, old @flight) }
@@ -46,15 +51,29 @@ pub fn Expedition.obey(edit self, order: Order) {
 
 pub fn Expedition.fly_watch(edit self) {
   spell_before = spell(@flight.hour)
+  found_before = @discoveries.size
   for fix in @flight.fly_watch() {
     @track.push(fix.position)
     _ = @known_layers.add(layer_at(fix.height))
+    @discover(fix)
   }
 
   if spell(@flight.hour) != spell_before { @known_layers = Set() }
   @look_around()
-  @log.push(LogEntry { flight: @flight })
+  @log.push(LogEntry { flight: @flight, discoveries: @discoveries[found_before..] })
 }
+
+fn Expedition.discover(edit self, fix: Fix) {
+  @discoveries.push_unique(:region(fix.position.terrain()))
+  for sight in Sight.all {
+    if sight.is_visible_from(fix) { @discoveries.push_unique(:sight(sight)) }
+  }
+}
+
+pub fn Expedition.has_seen(self, sight: Sight) -> Bool { @discoveries.has(:sight(sight)) }
+
+// What was found during the last watch.
+pub fn Expedition.news(self) -> [Discovery] { @log[@log.size - 1].discoveries }
 
 // The crew feels the wind that it's in. By day, smoke and shadows show the one along the ground.
 fn Expedition.look_around(edit self) {

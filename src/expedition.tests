@@ -32,3 +32,17 @@ test "what was learned is forgotten when the winds turn" {
   expedition.fly_watch()
   expect expedition.known() == [:ground, :middle]
 }
+
+test "each discovery is news just once" {
+  var expedition = Expedition.start(1), news = List<Discovery>()
+  expedition.obey(:drop_sand(60))
+  for _ in 0..12 {
+    expedition.fly_watch()
+    news.extend(expedition.news())
+  }
+
+  expect news.count(found => found == :sight(:chalk_hare)) == 1
+  expect news.count(found => found == :region(:forest)) == 1
+  expect not news.has(:region(:downs))
+  expect expedition.has_seen(:chalk_hare) and not expedition.has_seen(:ember)
+}

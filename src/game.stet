@@ -55,6 +55,7 @@ fn Game.give_order(edit self, order: Order) -> Text {
 
 fn Game.wait(edit self) -> Text {
   @expedition.fly_watch()
-  if @expedition.flight.ending is some(ending) { return "\n" + story.ending(@expedition, ending) }
-  "\n" + report.status(@expedition) + prompt
+  news = "\n" + story.news(@expedition)
+  if @expedition.flight.ending is some(ending) { return news + story.ending(@expedition, ending) }
+  news + report.status(@expedition) + prompt
 }

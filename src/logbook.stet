@@ -1,6 +1,6 @@
-// Prints the log: a line for each watch, with the orders that followed it.
+// Prints the log: a line for each watch, with remarks below it.
 import ./calendar { clock_text, day }
-import ./expedition { Expedition, LogEntry }
+import ./expedition { Discovery, Expedition, LogEntry }
 import ./flight { Order }
 import ./land { launch_field }
 import ./words { paragraph }
@@ -12,9 +12,8 @@ pub fn text(expedition: Expedition) -> Text {
   var page = copy heading
   for entry in expedition.log {
     page.add(figures(entry))
-    if not entry.orders.is_empty() {
-      page.add(paragraph(entry.orders.map(remark).join(" "), remark_indent))
-    }
+    remarks = entry.discoveries.map(discovery_remark) + entry.orders.map(order_remark)
+    if not remarks.is_empty() { page.add(paragraph(remarks.join(" "), remark_indent)) }
   }
 
   page
@@ -37,7 +36,14 @@ fn figures(entry: LogEntry) -> Text {
     + "\n"
 }
 
-fn remark(order: Order) -> Text {
+fn discovery_remark(discovery: Discovery) -> Text {
+  match discovery {
+    :region(terrain) => "Reached {terrain.title}."
+    :sight(sight) => "Sighted {sight.title}."
+  }
+}
+
+fn order_remark(order: Order) -> Text {
   match order {
     :drop_sand(kg) => "Dropped {kg} kg of sand."
     :jettison(item) => "The {item.title} went overboard ({item.kg} kg)."

@@ -1,6 +1,7 @@
 // Draws the continent, with the balloon's track across it.
 import ./expedition { Expedition }
 import ./land { Cell, Position, Terrain, cell_height, cell_width, columns, rows }
+import ./sights { Sight }
 import ./words { metres }
 
 pub fn text(expedition: Expedition) -> Text {
@@ -10,6 +11,10 @@ pub fn text(expedition: Expedition) -> Text {
 
   mark(edit picture, land.port_aurel, 'P')
   for position in expedition.track { mark(edit picture, position, 'o') }
+  for sight in Sight.all {
+    mark(edit picture, sight.position(), if expedition.has_seen(sight) { '*' } else { '?' })
+  }
+
   mark(edit picture, expedition.flight.position, '@')
 
   border = "+{"-".repeat(columns)}+\n"
@@ -23,7 +28,7 @@ fn mark(edit picture: List<List<u8>>, position: Position, symbol: u8) {
 
 fn legend() -> Text {
   var key = "North is up. A character is {cell_width} km wide and {cell_height} km tall.\n"
-    + "@ you   o your track   P Port Aurel\n"
+    + "@ you   o your track   P Port Aurel   ? a rumoured wonder   * one you've seen\n"
   for pair in Terrain.all.chunks(2) {
     key.add(pair.map(terrain => legend_entry(terrain).pad_end(35)).join("").trim_end() + "\n")
   }

@@ -1,7 +1,7 @@
 // The expedition's prose.
 import ./expedition { Expedition }
 import ./flight { Ending, Flight, Order }
-import ./land
+import ./land { Terrain }
 import ./load { Item }
 import ./words { offset, paragraph }
 
@@ -71,11 +71,38 @@ pub fn refusal(order: Order, now: Flight) -> Text {
   })
 }
 
+table first_view(terrain: Terrain) -> Str {
+  :sea       => "The land ends. There is nothing under you but grey water."
+  :downs     => "Barley fields, and small boys running after your shadow."
+  :forest    => "The Murmuring Wood closes in below. You can hear every owl and axe in it."
+  :lake      => "Lake Ilmarin is so still that a second balloon sails along beneath you."
+  :desert    => "The Glass Desert begins, dune after dune, ticking as it heats and cools."
+  :hills     => "Goat bells. The hills are climbing to meet you, and there's worse behind them."
+  :mountains => "The Sawtooth Range slides under the car, much closer than the map made it look."
+  :peaks     => "You are over the White Teeth. Nobody speaks, in case it makes her heavier."
+  :fens      => "The mountains are behind you! Herons rise from the fens in their thousands."
+  :far_coast => "Gulls, a smell of salt, and then a long white line of surf."
+}
+
+pub fn news(expedition: Expedition) -> Text {
+  var text = ""
+  for discovery in expedition.news() {
+    text.add(paragraph(match discovery {
+      :region(terrain) => first_view(terrain)
+      :sight(sight) => "You sight {sight.title}! {sight.description()}"
+    }))
+
+    text.add("\n")
+  }
+
+  text
+}
+
 pub fn ending(expedition: Expedition, how: Ending) -> Text {
   end = expedition.flight
   terrain = end.position.terrain()
   scene = match how {
-    :arrived => "Surf ahead! You pull the rip line over the Amber Coast. Orrowen is crossed."
+    :arrived => "You pull the rip line over the Amber Coast. Orrowen is crossed."
     :blown_away =>
       "The last of the chart slides away. Days later, a whaler picks up all three of you."
     :grounded if terrain.is_water() => "She settles into {terrain.title}. Wicker floats, it turns "
