@@ -1,11 +1,12 @@
 // The conversation: a line comes in, and some lines go out.
 import ./command { Command }
 import ./expedition { Expedition }
-import ./flight { Order, has_gained_nothing }
+import ./flight { Ending, Order, has_gained_nothing }
 import ./load
 import ./logbook
 import ./map
 import ./report
+import ./score
 import ./story
 import ./winds
 
@@ -56,6 +57,18 @@ fn Game.give_order(edit self, order: Order) -> Text {
 fn Game.wait(edit self) -> Text {
   @expedition.fly_watch()
   news = "\n" + story.news(@expedition)
-  if @expedition.flight.ending is some(ending) { return news + story.ending(@expedition, ending) }
+  if @expedition.flight.ending is some(ending) { return @closing(news, ending) }
   news + report.status(@expedition) + prompt
+}
+
+// The long log comes first, so that the ending is what's left on the screen.
+fn Game.closing(self, news: Str, ending: Ending) -> Text {
+  "\n== The log of the Perseverance ==\n"
+    + logbook.text(@expedition)
+    + "\n"
+    + map.text(@expedition)
+    + news
+    + story.ending(@expedition, ending)
+    + "\n"
+    + score.text(@expedition)
 }

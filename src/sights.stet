@@ -31,7 +31,7 @@ pub fn Sight.description(self) -> Text {
       + "and for an hour the envelope shines like a second moon."
     :drowned_city => "There are streets under the lake, and a square, and a shoal of something "
       + "silver going in at the cathedral door."
-    :stone_fleet => "Forty stone ships stand in line on the sand, a thousand kilometres from any "
+    :stone_fleet => "Forty stone ships stand in line on the sand, a long month's walk from any "
       + "tide. All of them are heading east."
     :bell_pass => "Lamps mark the one low road through the range. The monks see you, and ring "
       + "every bell that they have."

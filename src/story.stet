@@ -3,7 +3,8 @@ import ./expedition { Expedition }
 import ./flight { Ending, Flight, Order }
 import ./land { Terrain }
 import ./load { Item }
-import ./words { offset, paragraph }
+import ./score
+import ./words { paragraph }
 
 pub fn opening(seed: u32) -> Text {
   """
@@ -35,6 +36,9 @@ pub const help = """
   The winds hold for about a day, and then all change. One of them always blows
   east. Reach the Amber Coast without touching the ground. The letters d, v, t,
   w, l and m are short for drop, vent, test, wait, look and map.
+
+  You score for distance, for wonders seen (pass within 100 km, best by day),
+  for belongings kept, and for landing within 100 km of Port Aurel.
 
   """
 
@@ -102,7 +106,7 @@ pub fn ending(expedition: Expedition, how: Ending) -> Text {
   end = expedition.flight
   terrain = end.position.terrain()
   scene = match how {
-    :arrived => "You pull the rip line over the Amber Coast. Orrowen is crossed."
+    :arrived => arrival(end)
     :blown_away =>
       "The last of the chart slides away. Days later, a whaler picks up all three of you."
     :grounded if terrain.is_water() => "She settles into {terrain.title}. Wicker floats, it turns "
@@ -111,5 +115,27 @@ pub fn ending(expedition: Expedition, how: Ending) -> Text {
       + "it's a long walk."
   }
 
-  paragraph(scene) + "Port Aurel lies {offset(end.position, land.port_aurel)}.\n"
+  paragraph(scene)
+}
+
+fn arrival(end: Flight) -> Text {
+  landing = if end.load.has(:anchor) {
+    "the anchor bites"
+  } else {
+    "she drags through three hedges"
+  }
+
+  welcome = if score.has_made_port(end) {
+    "The band from Port Aurel arrives at a run, still playing."
+  } else {
+    "The band is {end.position.km_to(land.port_aurel)} km away, but a beachcomber shakes your hand."
+  }
+
+  supper = if end.load.has(:picnic) {
+    "You open the picnic basket on the sand, and cut the plum cake."
+  } else {
+    "Somewhere behind you, a goat is eating a plum cake."
+  }
+
+  "You pull the rip line, {landing}, and Orrowen is crossed! {welcome} {supper}"
 }
