@@ -33,14 +33,17 @@ pub fn parse(line: Str) -> Command {
 
 fn parse_drop(words: [Str]) -> Order? {
   name = words.join(" ")
-  if Item.all.first_where(item => item.name == name or item.title == name) is some(item) {
-    return :jettison(item)
-  }
+  if Item.all.first_where(item => is_called(item, name)) is some(item) { return :jettison(item) }
 
   match words {
     [kg] | [kg, "kg" | "sand"] | ["sand", kg] => :drop_sand(try parse_amount(kg))
     else => none
   }
+}
+
+// The picnic basket answers to "picnic", "basket" and "picnic basket".
+fn is_called(item: Item, name: Str) -> Bool {
+  item.name == name or item.title == name or item.title.words().has(name)
 }
 
 fn parse_amount(word: Str) -> Size? {

@@ -1,6 +1,7 @@
 expect parse("drop 10") == :order(:drop_sand(10))
 expect parse("  D 10 kg ") == :order(:drop_sand(10))
 expect parse("drop the Picnic Basket") == :order(:jettison(:picnic))
+expect parse("drop basket") == :order(:jettison(:picnic))
 expect parse("v 7") == :order(:vent(7))
 expect parse("w") == :wait
 expect parse("wait 3") fails Mistake.unknown

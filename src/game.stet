@@ -50,7 +50,7 @@ fn Game.give_order(edit self, order: Order) -> Text {
   if is_test and not @expedition.has_more_to_learn() { return story.nothing_to_learn }
   @expedition.obey(order) catch _ { return story.refusal(order, @expedition.flight) }
   now = @expedition.flight
-  sighting = if is_test { winds.chart(@expedition) } else { "" }
+  sighting = if is_test { "\n{winds.chart(@expedition)}\n" } else { "" }
   story.order_done(order) + report.stores(now) + sighting + report.outlook(now)
 }
 

@@ -1,0 +1,23 @@
+#!/bin/sh
+# Plays the built program, $PROGRAM, through a pipe. It runs in an empty folder.
+set -eu
+
+expect_text() {
+  grep -qF -- "$1" out || { echo "expected '$1', but got: $(tail -n 20 out)"; exit 1; }
+}
+
+# A whole crossing, on which every line fits a terminal.
+orders='help,t,d 1,w,d 2,w,d 22,w,d 15,w,d 6,w,w,w,t,d 111,w,d 30,w,d 22,w,v 64,w,v 26,w,v 21,w,w,t'
+orders="$orders,w,d 20,w,d 5,w,w,d 24,w,d 10,w,w,t,d anchor,d 28,w,d 4,w,w,w,w,w,w,load,t,v 3,w"
+echo "$orders" | tr , '\n' | "$PROGRAM" --seed 1 > out
+expect_text 'Orrowen is crossed!'
+if grep '.\{81\}' out; then echo "those lines are too wide"; exit 1; fi
+
+# Venting in the evening brings a warning before nightfall, and it comes true.
+printf 'wait\nwait\nvent 15\nwait\nwait\n' | "$PROGRAM" --seed 1 > out
+expect_text "WARNING: The night's cooling will bring her down"
+expect_text 'She comes down in the Barley Downs'
+
+# A huge line, bytes that aren't text and CR LF endings don't stop the game.
+{ head -c 10000000 /dev/zero | tr '\0' 9; printf '\n\377\376\ndrop 5\r\n'; } | "$PROGRAM" > out
+expect_text 'Load 1,097 kg'
