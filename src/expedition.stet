@@ -1,6 +1,6 @@
 // A flight, with what its crew has learned and written down.
 import ./calendar { is_daylight }
-import ./flight { Fix, Flight, Order, has_gained_nothing }
+import ./flight { Fix, Flight, Order, after_watch, has_gained_nothing }
 import ./land { Position, Terrain }
 import ./sights { Sight }
 import ./weather { Layer, Weather, Wind, layer_at, spell }
@@ -50,6 +50,9 @@ pub fn Expedition.obey(edit self, order: Order) {
 }
 
 pub fn Expedition.fly_watch(edit self) {
+  // The watch that's really flown is the one that the warnings reckon with.
+  claim @flight == after_watch(old @flight)
+
   spell_before = spell(@flight.hour)
   found_before = @discoveries.size
   for fix in @flight.fly_watch() {

@@ -101,6 +101,11 @@ pub data Fix { hour: Hour, position: Position, height: Int }
 
 // Returns her track, which is cut short if the flight ends.
 pub fn Flight.fly_watch(edit self) -> List<Fix> {
+  claim if old @ending is not none { self == old self }
+  claim if @ending is none {
+    @hour == old @hour + 4 and @height > @position.terrain().height
+  }
+
   var track = List<Fix>()
   for _ in 0..watch_hours {
     if @ending is not none { break }
@@ -109,6 +114,12 @@ pub fn Flight.fly_watch(edit self) -> List<Fix> {
   }
 
   track
+}
+
+pub fn after_watch(flight: Flight) -> Flight {
+  var later = copy flight
+  _ = later.fly_watch()
+  later
 }
 
 pub fn Flight.fly_hour(edit self) {

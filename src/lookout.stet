@@ -1,7 +1,7 @@
 // The navigator's reckoning of what will happen if the crew does nothing. It flies a copy of the
 // real flight, so that the warning and the weather can't disagree.
 import ./calendar { Hour, time_of_day, watch_hours }
-import ./flight { Flight }
+import ./flight { Flight, after_watch }
 import ./land { Terrain }
 
 // The last watch that begins before nightfall.
@@ -16,12 +16,6 @@ pub data Warning { cause: Cause, hour: Hour, terrain: Terrain }
 fn watches_ahead(hour: Hour) -> Int {
   time = time_of_day(hour)
   if time >= evening_watch { (24 + calendar.launch_time - time).ceil_div(watch_hours) } else { 2 }
-}
-
-fn after_watch(flight: Flight) -> Flight {
-  var later = copy flight
-  _ = later.fly_watch()
-  later
 }
 
 fn reckon(flight: Flight) -> Flight {
@@ -62,6 +56,15 @@ fn cause_of(now: Flight, end: Flight) -> Cause {
   if ground >= now.height { :high_ground } else { :too_heavy }
 }
 
+// Whoever is told nothing at 16:00 can sleep: at 08:00 she's across, or still above the ground.
+pub proof fn silence_means_a_safe_night(evening: Flight) {
+  require time_of_day(evening.hour) == 16 and evening.ending is none and warning(evening) is none
+
+  spec morning = after_watch(after_watch(after_watch(after_watch(evening))))
+  claim morning.ending == :arrived
+    or (morning.hour == evening.hour + 16 and morning.height > morning.position.terrain().height)
+}
+
 // The least sand that would lift the warning, or none if sand alone can't. Each weight is tried,
 // since more isn't always safer: it may lift her into a wind that blows toward a mountain.
 pub fn sand_needed(flight: Flight) -> Size? {
@@ -87,7 +90,7 @@ pub fn expected_watches(flight: Flight) -> List<Flight> {
   var later = copy flight, expected = List<Flight>()
   for _ in 0..watches_ahead(flight.hour) {
     if later.ending is not none { break }
-    _ = later.fly_watch()
+    later = after_watch(later)
     expected.push(later)
   }
 
