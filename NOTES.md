@@ -15,3 +15,24 @@
    sleep until morning.
 5. An order spends just what I asked for, and one that's refused spends nothing.
 6. The crossing can be made by steering well, and is seldom made by luck.
+
+## Other rules
+- The night is from 20:00 to 05:00. From 16:00 the warning looks ahead to 08:00, and it always looks
+  at least two watches ahead. It's worked out again after every order, and never stops a `wait`.
+- A warning names the least sand that would lift it, except for one about the chart's edge.
+- She climbs or sinks at most 600 m an hour. In each hour she changes height first, and then drifts.
+- A cubic metre of gas seeps away every two hours.
+- The crew vents whatever gas would take them above 4,900 m, or above 3,500 m without the furs.
+- The sky changes at 08:00. A clear one moves her about 550 m up and down, and an overcast one 220 m.
+- The winds hold for six watches and turn during the seventh, and then the crew's readings are void.
+  Some layer always blows east, one north-east and one south-east.
+- The crew knows the wind of each layer that it has been in, and by day the one along the ground.
+- A test balloon weighs 1 kg and shows every layer above, or just the next without the theodolite.
+  It's kept if it would show nothing new.
+- The flight ends as soon as she's over the Amber Coast, at any height.
+- A wonder is seen from within 100 km. The Chalk Hare, the Drowned City and the Stone Fleet need
+  daylight.
+- The score is 1 for each 10 km east and 50 for each wonder. A crossing adds 300, 25 for each
+  belonging kept, and 200 for landing within 100 km of Port Aurel. Quitting gives no score.
+- Nothing is saved. The same seed and the same lines play the same game.
+- Winning, losing, quitting and the end of the input all exit with 0.
