@@ -122,3 +122,11 @@ test "coming down short scores only for distance and wonders" {
   expect reply.contains("She comes down in the Barley Downs")
   expect reply.ends_with("0 km flown east 0 0 of 7 wonders seen 0 SCORE 0")
 }
+
+test "every line of a drift off the chart fits a terminal" {
+  var game = Game(u32(each(0..20)))
+  _ = game.respond("drop 120")
+  while not game.is_over() {
+    expect game.respond("wait").lines().all(line => line.size <= 80)
+  }
+}

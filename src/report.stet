@@ -32,7 +32,7 @@ pub fn stores(now: Flight) -> Text {
 // What will happen if no more orders are given.
 pub fn outlook(now: Flight) -> Text {
   heights = lookout.expected_watches(now).map(expected_height).join(", ")
-  var text = "Expect {heights}.\n"
+  var text = paragraph("Expect {heights}.")
   if lookout.warning(now) is some(warning) {
     text.add(paragraph("WARNING: {danger(warning)} {advice(now, warning)}"))
   } else if time_of_day(now.hour) == lookout.evening_watch {
