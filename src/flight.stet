@@ -1,17 +1,11 @@
 // The balloon itself: what the crew can do to her, and what an hour of weather does.
-//
-// A cubic metre of gas lifts a kilogram, or a little more when it's warm. She floats 20 m higher
-// for each kilogram of lift to spare, and takes time to get there.
 import ./calendar { Hour, watch_hours }
 import ./land { Position }
 import ./load { Item, Load, is_no_more }
+import ./trim { Trim, metres_per_kg }
 import ./weather { Weather, Wind, layer_at }
 
 pub const gas_at_launch = 1145
-pub const metres_per_kg = 20
-pub const climb_per_hour = 600
-
-const grams_per_metre = 1000 / metres_per_kg
 
 type Gas = Int where 0 <= it <= gas_at_launch
 
@@ -45,18 +39,18 @@ pub fn Flight.balance_height(self) -> Int {
       - 50 * result
     < 50
 
-  (@gas * (1000 + @weather.warmth(@hour)) - 1000 * @load.kg()).floor_div(grams_per_metre)
+  @trim().balance_height()
 }
 
-// Where the sun and the seepage will have moved her balance by then.
-pub fn Flight.balance_height_after(self, hours: Size) -> Int {
-  var later = copy self
-  for _ in 0..hours {
-    later.hour += 1
-    later.seep()
+pub fn Flight.trim(self) -> Trim {
+  Trim {
+    weather: @weather,
+    hour: @hour,
+    height: @height,
+    gas: @gas,
+    kg: @load.kg(),
+    ceiling: @ceiling(),
   }
-
-  later.balance_height()
 }
 
 // The crew can't bear the air above this height.
@@ -143,11 +137,11 @@ pub fn Flight.fly_hour(edit self) {
   claim if @ending is none { @height > @position.terrain().height }
 
   blowing_at = @hour
-  @hour += 1
-  @seep()
-  @valve_at_ceiling()
+  later = @trim().after_hour()
+  @hour = later.hour
+  @gas = later.gas
   ground = @position.terrain().height
-  @height = max(@next_height(), ground)
+  @height = max(later.height, ground)
   if @height == ground {
     @ending = :grounded
     return
@@ -156,22 +150,6 @@ pub fn Flight.fly_hour(edit self) {
   drift = @weather.wind(blowing_at, layer_at(@height))
   @position = Position { east: @position.east + drift.east, north: @position.north + drift.north }
   @ending = ending_at(@position, @height)
-}
-
-fn Flight.next_height(self) -> Int {
-  @balance_height().clamp(@height - climb_per_hour, @height + climb_per_hour)
-}
-
-fn Flight.seep(edit self) {
-  if @hour % 2 == 0 and @gas > 0 { @gas -= 1 }
-}
-
-// The crew lets out whatever gas would lift them past their ceiling.
-fn Flight.valve_at_ceiling(edit self) {
-  if @next_height() > @ceiling() {
-    bearable = (@ceiling() * grams_per_metre + 1000 * @load.kg()) / (1000 + @weather.warmth(@hour))
-    @gas = min(@gas, bearable)
-  }
 }
 
 fn ending_at(position: Position, height: Int) -> Ending? {

@@ -2,7 +2,8 @@
 import unicode
 import ./calendar { watch_hours }
 import ./expedition { Expedition }
-import ./flight { Flight, climb_per_hour, metres_per_kg }
+import ./flight { Flight }
+import ./trim { climb_per_hour, metres_per_kg }
 import ./weather { Layer, Wind, layer_at, layer_depth }
 
 // Advice aims this far inside a layer, and above the ground.
@@ -29,7 +30,7 @@ pub fn way_to(now: Flight, layer: Layer) -> Way {
   if lowest > now.ceiling() { return :too_cold }
   if lowest > highest { return :underground }
 
-  expected = now.balance_height_after(watches_to(now, layer) * watch_hours)
+  expected = now.trim().balance_height_after(watches_to(now, layer) * watch_hours)
   if expected < lowest { return :drop((lowest - expected).ceil_div(metres_per_kg)) }
   if expected > highest { return :vent((expected - highest).ceil_div(metres_per_kg)) }
   :no_order

@@ -1,0 +1,52 @@
+// How she rises and sinks, leaving aside the wind and the ground.
+//
+// A cubic metre of gas lifts a kilogram, or a little more when it's warm. She floats 20 m higher
+// for each kilogram of lift to spare, and takes time to get there.
+import ./calendar { Hour }
+import ./weather { Weather }
+
+pub const metres_per_kg = 20
+pub const climb_per_hour = 600
+
+const grams_per_metre = 1000 / metres_per_kg
+
+// All that her height depends on. Changing one spends nothing, so it suits asking "what if".
+pub data Trim { weather: Weather, hour: Hour, height: Int, gas: Size, kg: Size, ceiling: Size }
+
+// The height at which her lift would just carry her load.
+pub fn Trim.balance_height(self) -> Int {
+  (@gas * (1000 + @weather.warmth(@hour)) - 1000 * @kg).floor_div(grams_per_metre)
+}
+
+// Where the sun and the seepage will have moved her balance by then.
+pub fn Trim.balance_height_after(self, hours: Size) -> Int {
+  var later = copy self
+  for _ in 0..hours { later.pass_hour() }
+  later.balance_height()
+}
+
+pub fn Trim.after_hour(self) -> Trim {
+  var later = copy self
+  later.pass_hour()
+  later.gas = later.gas_after_valving()
+  later.height = later.next_height()
+  later
+}
+
+// The sun moves on, and some gas seeps away.
+fn Trim.pass_hour(edit self) {
+  @hour += 1
+  if @hour % 2 == 0 and @gas > 0 { @gas -= 1 }
+}
+
+fn Trim.next_height(self) -> Int {
+  @balance_height().clamp(@height - climb_per_hour, @height + climb_per_hour)
+}
+
+// The crew lets out whatever gas would lift them past their ceiling.
+fn Trim.gas_after_valving(self) -> Size {
+  if @next_height() <= @ceiling { return @gas }
+
+  bearable = (@ceiling * grams_per_metre + 1000 * @kg) / (1000 + @weather.warmth(@hour))
+  min(@gas, bearable)
+}
