@@ -2,7 +2,7 @@
 import ./calendar { Hour, watch_hours }
 import ./land { Position }
 import ./load { Item, Load, is_no_more }
-import ./trim { Trim, metres_per_kg }
+import ./trim { Trim, is_valved, metres_per_kg, toward }
 import ./weather { Weather, Wind, layer_at }
 
 pub const gas_at_launch = 1145
@@ -95,6 +95,7 @@ pub data Fix { hour: Hour, position: Position, height: Int }
 
 // Returns her track, which is cut short if the flight ends.
 pub fn Flight.fly_watch(edit self) -> List<Fix> {
+  claim self == after_hour(after_hour(after_hour(after_hour(old self))))
   claim if old @ending is not none { self == old self }
   claim if @ending is none {
     @hour == old @hour + 4 and @height > @position.terrain().height
@@ -116,6 +117,13 @@ pub fn after_watch(flight: Flight) -> Flight {
   later
 }
 
+// A flight that has ended stays as it is.
+pub fn after_hour(flight: Flight) -> Flight {
+  var later = copy flight
+  if later.ending is none { later.fly_hour() }
+  later
+}
+
 pub fn Flight.fly_hour(edit self) {
   require @ending is none
   claim @hour == old @hour + 1 and @load == old @load and @weather == old @weather
@@ -128,13 +136,27 @@ pub fn Flight.fly_hour(edit self) {
     @position == old @position and @ending == :grounded
   }
 
-  // She heads for her balance height, by up to 600 m.
-  claim if @height > (old @position).terrain().height {
-    @height == min(max(@balance_height(), old @height - 600), old @height + 600)
-  }
+  // She heads for her balance height, by up to 600 m, and only the ground stops her.
+  spec ground_below = (old @position).terrain().height
+  claim @height == max(toward(@balance_height(), old @height), ground_below)
 
   // She never flies on through the ground.
   claim if @ending is none { @height > @position.terrain().height }
+
+  // Once she has drifted, the flight ends only off the chart, on the coast or against a slope.
+  claim if @height > ground_below {
+    (@ending == :blown_away) == not @position.is_on_chart()
+      and (@ending == :arrived) == (@position.terrain() == :far_coast)
+      and if @ending == :grounded { @height <= @position.terrain().height }
+  }
+
+  // A cubic metre seeps away every second hour, and the only other loss is at the ceiling.
+  spec unvalved = max(old @gas - (old @hour % 2), 0)
+  spec limit = if (old @load).has(:furs) { 4900 } else { 3500 }
+  claim is_valved(Trim { ..@trim(), height: old @height, gas: unvalved, ceiling: limit }, @gas)
+
+  // The crew is never carried above the ceiling. If the furs go while it's higher, it comes down.
+  claim @height <= max(limit, old @height - 600)
 
   blowing_at = @hour
   later = @trim().after_hour()

@@ -43,8 +43,30 @@ fn Trim.next_height(self) -> Int {
   @balance_height().clamp(@height - climb_per_hour, @height + climb_per_hour)
 }
 
+// Where an hour's climb or fall leaves her.
+pub spec fn toward(balance: Int, height: Int) -> Int {
+  min(max(balance, height - 600), height + 600)
+}
+
+// The lift that she would have to spare with this much gas.
+spec fn spare_grams(trim: Trim, gas: Int) -> Int {
+  gas * (1000 + trim.weather.warmth(trim.hour)) - 1000 * trim.kg
+}
+
+// No gas goes unless the hour would take her above her ceiling, and then it's the least that brings
+// her balance down to it.
+pub spec fn is_valved(before: Trim, kept: Int) -> Bool {
+  if toward(before.balance_height(), before.height) <= before.ceiling { return kept == before.gas }
+
+  kept <= before.gas
+    and spare_grams(before, kept) <= 50 * before.ceiling
+    and (kept == before.gas or spare_grams(before, kept + 1) > 50 * before.ceiling)
+}
+
 // The crew lets out whatever gas would lift them past their ceiling.
 fn Trim.gas_after_valving(self) -> Size {
+  claim is_valved(self, result)
+
   if @next_height() <= @ceiling { return @gas }
 
   bearable = (@ceiling * grams_per_metre + 1000 * @kg) / (1000 + @weather.warmth(@hour))

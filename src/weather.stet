@@ -75,7 +75,11 @@ pub fn Weather.sky(self, hour: Hour) -> Sky {
 }
 
 // How much the gas is swollen, in parts per thousand. It's negative when the gas has shrunk.
-pub fn Weather.warmth(self, hour: Hour) -> Int { clear_warmth[hour % 24] * @sky(hour).swing / 100 }
+pub fn Weather.warmth(self, hour: Hour) -> Int {
+  claim -25 <= result <= 25
+
+  clear_warmth[hour % 24] * @sky(hour).swing / 100
+}
 
 pub fn Weather.wind(self, hour: Hour, layer: Layer) -> Wind {
   current = @steady_wind(spell(hour), layer)
