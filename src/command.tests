@@ -16,3 +16,30 @@ test "an amount is a whole number above zero" {
   expect parse("drop {amount}") fails Mistake.drop_what
   expect parse("vent {amount}") fails Mistake.vent_how_much
 }
+
+test "an amount is read as it's typed, however the order is worded" (number: u32) {
+  amount = Int(number) + 1
+  for line in ["drop {amount}", "d {amount} kg", "drop {amount} sand", "drop sand {amount}"] {
+    expect parse(line) == :order(:drop_sand(amount))
+  }
+
+  for line in ["vent {amount}", "v {amount}", "vent {amount} m3"] {
+    expect parse(line) == :order(:vent(amount))
+  }
+}
+
+test parse {
+  "test" => :order(:release_test_balloon)
+  "t"    => :order(:release_test_balloon)
+  "wait" => :wait
+  "look" => :look
+  "l"    => :look
+  "load" => :load
+  "log"  => :log
+  "map"  => :map
+  "m"    => :map
+  "help" => :help
+  "h"    => :help
+  "?"    => :help
+  "quit" => :quit
+}

@@ -1,6 +1,6 @@
 // A flight, with what its crew has learned and written down.
 import ./calendar { is_daylight }
-import ./flight { Fix, Flight, Order, after_watch, has_gained_nothing }
+import ./flight { Fix, Flight, Order, after_order, after_watch, has_gained_nothing }
 import ./land { Position, Terrain }
 import ./sights { Sight }
 import ./weather { Layer, Weather, Wind, layer_at, spell }
@@ -19,6 +19,8 @@ pub type Expedition {
   known_layers: Set<Layer> = Set(),  // Those that were seen or felt in this spell of weather.
 }
   claim every method { has_gained_nothing(@flight, old @flight) }
+  // The crew is asked for orders at the start of each watch, so 16:00 is never flown past.
+  claim if @flight.ending is none { @flight.hour % 4 == 0 }
 
 pub fn Expedition.start(seed: u32) -> Expedition {
   launched = Flight.launch(Weather { seed })
@@ -42,6 +44,7 @@ pub fn Expedition.has_more_to_learn(self) -> Bool {
 }
 
 pub fn Expedition.obey(edit self, order: Order) {
+  claim @flight == after_order(old @flight, order)
   claim if fails { identical(self, old self) }
 
   @flight.obey(order)

@@ -82,12 +82,28 @@ pub fn Flight.obey(edit self, order: Order) {
     }
   }
 
+  // The weight that goes is the thing that was named, and not another that weighs the same.
+  claim if succeeds {
+    old @load.sand - @load.sand == (if order is :drop_sand(kg) { kg } else { 0 })
+      and (@load.test_balloons < old @load.test_balloons) == (order is :release_test_balloon)
+      and every item: Item {
+        @load.has(item) == ((old @load).has(item) and order != :jettison(item))
+      }
+  }
+
   match order {
     :drop_sand(kg) => @load.drop_sand(kg)
     :jettison(item) => @load.jettison(item)
     :vent(volume) => @gas = Gas.of(@gas - volume) else fail NotEnoughGas {}
     :release_test_balloon => @load.release_test_balloon()
   }
+}
+
+// An order that's refused leaves her as she was.
+pub fn after_order(flight: Flight, order: Order) -> Flight {
+  var later = copy flight
+  later.obey(order) catch _ { return flight }
+  later
 }
 
 // Where she was at the end of an hour.

@@ -1,7 +1,7 @@
 // The conversation: a line comes in, and some lines go out.
 import ./command { Command }
 import ./expedition { Expedition }
-import ./flight { Ending, Order, has_gained_nothing }
+import ./flight { Ending, Order, after_order, after_watch, has_gained_nothing }
 import ./load
 import ./logbook
 import ./map
@@ -27,6 +27,21 @@ pub fn Game.opening(self) -> Text {
 
 pub fn Game.respond(edit self, line: Str) -> Text {
   require not @is_over()
+
+  // Only an order spends anything, only `wait` takes time, and only `quit` gives up.
+  spec before = old @expedition
+  claim if not line.is_blank() and command.parse(line) returns given {
+    @has_quit == (given is :quit) and match given {
+      :order(:release_test_balloon) if not before.has_more_to_learn() =>
+        identical(@expedition, before)
+      :order(order) => @expedition.flight == after_order(before.flight, order)
+      :wait => @expedition.flight == after_watch(before.flight)
+      else => identical(@expedition, before)
+    }
+  }
+
+  // A line that isn't understood changes nothing at all.
+  claim if line.is_blank() or command.parse(line) fails _ { identical(self, old self) }
 
   if line.is_blank() { return prompt }
   given = command.parse(line) catch mistake { return "{mistake.message}\n" }

@@ -26,3 +26,21 @@ test "a seed that's out of range is refused" with scenarios {
   seed = each("-1", "4294967296", "fair")
   with_game(() => { expect run_command("--seed {seed}").exit_code == 2 })
 }
+
+test "main gives the game each line once, and prints just its replies" with scenarios {
+  lines = ["look", "t", "", "drop 60", "map", "w", "fly", "vent 9", "load", "w", "log", "quit"]
+  var game = Game(7), expected = game.opening()
+  for line in lines { expected.add(game.respond(line)) }
+  with_game(() => {
+    run = run_command("--seed 7", input: lines.join("\n") + "\nwait\n")
+    expect (run.exit_code, run.stdout, run.stderr) == (0, expected, "")
+  })
+}
+
+test "coming down ends the program with 0, and nothing more is read" with scenarios {
+  with_game(() => {
+    run = run_command("--seed 1", input: "vent 100\nwait\nlook\n")
+    expect run.exit_code == 0
+    expect run.stdout.words().list().last_items(2) == ["SCORE", "0"]
+  })
+}
