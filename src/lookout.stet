@@ -1,7 +1,7 @@
 // The navigator's reckoning of what will happen if the crew does nothing. It flies a copy of the
 // real flight, so that the warning and the weather can't disagree.
 import ./calendar { Hour, time_of_day, watch_hours }
-import ./flight { Flight, after_watch }
+import ./flight { Flight, after_order, after_watch }
 import ./land { Terrain }
 
 // The last watch that begins before nightfall.
@@ -32,12 +32,22 @@ spec fn is_flying_or_across(flight: Flight) -> Bool {
   flight.ending is none or flight.ending == :arrived
 }
 
+spec fn foretells(told: Warning?, end: Flight) -> Bool {
+  warned = told else return is_flying_or_across(end)
+  not is_flying_or_across(end)
+    and warned.hour == end.hour
+    and warned.terrain == end.position.terrain()
+    and (warned.cause == :edge_of_chart) == (end.ending == :blown_away)
+}
+
 pub fn warning(flight: Flight) -> Warning? {
-  // At 16:00 there's a warning just when four watches with no orders would end badly.
-  claim if time_of_day(flight.hour) == 16 {
-    (result is none)
-      == is_flying_or_across(after_watch(after_watch(after_watch(after_watch(flight)))))
-  }
+  // The crew is warned just when doing nothing would end badly: by 08:00 if it's 16:00 or 20:00,
+  // and otherwise within two watches. The warning names that very hour and place.
+  spec time = time_of_day(flight.hour)
+  spec in_two_watches = after_watch(after_watch(flight))
+  claim if time == 16 { foretells(result, after_watch(after_watch(in_two_watches))) }
+  claim if time == 20 { foretells(result, after_watch(in_two_watches)) }
+  claim if time < 16 { foretells(result, in_two_watches) }
 
   // At any hour, silence means that the next watch is safe.
   claim if result is none { is_flying_or_across(after_watch(flight)) }
@@ -65,28 +75,43 @@ pub proof fn silence_means_a_safe_night(evening: Flight) {
     or (morning.hour == evening.hour + 16 and morning.height > morning.position.terrain().height)
 }
 
+// The same goes for whoever is told nothing at nightfall.
+pub proof fn silence_at_nightfall_means_a_safe_night(dusk: Flight) {
+  require time_of_day(dusk.hour) == 20 and dusk.ending is none and warning(dusk) is none
+
+  spec morning = after_watch(after_watch(after_watch(dusk)))
+  claim morning.ending == :arrived
+    or (morning.hour == dusk.hour + 12 and morning.height > morning.position.terrain().height)
+}
+
 // The least sand that would lift the warning, or none if sand alone can't. Each weight is tried,
 // since more isn't always safer: it may lift her into a wind that blows toward a mountain.
 pub fn sand_needed(flight: Flight) -> Size? {
   claim if result is some(kg) {
-    kg <= flight.load.sand and warning(after_dropping(flight, kg)) is none
+    kg <= flight.load.sand and warning(after_order(flight, :drop_sand(kg))) is none
+  }
+
+  // No smaller weight would do. If none is named, no weight would, down to the last kilogram.
+  claim every less in 0..(result else (flight.load.sand + 1)) {
+    warning(after_order(flight, :drop_sand(less))) is not none
   }
 
   for kg in 0..=flight.load.sand {
-    if warning(after_dropping(flight, kg)) is none { return kg }
+    if warning(after_order(flight, :drop_sand(kg))) is none { return kg }
   }
 
   none
 }
 
-fn after_dropping(flight: Flight, kg: Size) -> Flight {
-  var lighter = copy flight
-  lighter.obey(:drop_sand(kg)) catch _ { panic("only sand that's aboard is tried") }
-  lighter
-}
-
 // The flight as it's expected to be at the end of each watch in the reckoning.
 pub fn expected_watches(flight: Flight) -> List<Flight> {
+  claim every i, watch in result {
+    watch == after_watch(if i == 0 { flight } else { result[i - 1] })
+  }
+
+  // It looks as far as the warning does, unless the flight ends first.
+  claim result.size == watches_ahead(flight.hour) or (result.last() else flight).ending is not none
+
   var later = copy flight, expected = List<Flight>()
   for _ in 0..watches_ahead(flight.hour) {
     if later.ending is not none { break }

@@ -26,10 +26,16 @@ test "the sand that's advised gets her through the night, and a kilogram less do
   expect warning(evening)?.cause == :cooling
   kg = sand_needed(evening) else panic("there's plenty of sand")
   for (dropped, survives) in [(kg, true), (kg - 1, false)] {
-    var night = after_dropping(evening, dropped)
+    var night = after_order(evening, :drop_sand(dropped))
     for _ in 0..4 { _ = night.fly_watch() }
     expect (night.ending is none) == survives
   }
+}
+
+test "the very last kilogram is advised when it's needed" {
+  expect at_evening(1, 313).load.sand == 280
+  expect sand_needed(at_evening(1, 313)) == 280
+  expect sand_needed(at_evening(1, 314)) is none
 }
 
 test "with no gas it isn't the cooling, and no sand will help" {
@@ -43,7 +49,7 @@ fn causes_met(seed: u32) -> List<Cause> {
   var drifting = Flight.launch(Weather { seed }), causes = List<Cause>()
   while drifting.ending is none {
     if warning(drifting) is some(found) { causes.push(found.cause) }
-    if sand_needed(drifting) is some(kg) { drifting = after_dropping(drifting, kg) }
+    if sand_needed(drifting) is some(kg) { drifting = after_order(drifting, :drop_sand(kg)) }
     _ = drifting.fly_watch()
   }
 
