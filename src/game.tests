@@ -1,4 +1,5 @@
 import ./load { Item }
+import ./rambles { moments_aloft, usual_seeds }
 
 type Amount = Int where 1 <= it <= 120
 type Step = drop(Amount) | jettison(Item) | vent(Amount) | release | wait | wait_again | say(Text)
@@ -57,6 +58,28 @@ test "the evening report warns just when the night would end the flight" (
     is_lost = night.expedition.flight.ending is some(:grounded | :blown_away)
     expect shown.contains("WARNING") == is_lost
     expect shown.contains("The cooling won't bring her down") == not is_lost
+  }
+}
+
+test "each reply describes the flight as it is after the line, and not as it was" {
+  for moment in moments_aloft(each(usual_seeds[..12])) {
+    var game = Game { expedition: moment }
+    expect game.respond("look") == report.status(moment)
+    expect game.respond("load") == report.load_list(moment.flight.load)
+    expect game.respond("log") == logbook.text(moment)
+    expect game.respond("map") == map.text(moment)
+
+    vented = game.respond("vent 12")
+    now = game.expedition.flight
+    expect vented
+      == "Bram hauls on the valve line, and 12 m3 of gas sighs out.\n"
+        + report.stores(now)
+        + report.outlook(now)
+
+    flown = game.respond("wait")
+    if not game.is_over() {
+      expect flown.ends_with(report.status(game.expedition) + prompt)
+    }
   }
 }
 
