@@ -2,7 +2,7 @@
 //
 // A cubic metre of gas lifts a kilogram, or a little more when it's warm. She floats 20 m higher
 // for each kilogram of lift to spare, and takes time to get there.
-import ./calendar { Hour }
+import ./calendar { Hour, watch_hours }
 import ./weather { Weather }
 
 pub const metres_per_kg = 20
@@ -30,6 +30,17 @@ pub fn Trim.after_hour(self) -> Trim {
   later.pass_hour()
   later.gas = later.gas_after_valving()
   later.height = later.next_height()
+  later
+}
+
+// This is none if she would touch ground of that height on the way.
+pub fn Trim.after_watch_over(self, ground: Int) -> Trim? {
+  var later = copy self
+  for _ in 0..watch_hours {
+    later = later.after_hour()
+    if later.height <= ground { return none }
+  }
+
   later
 }
 

@@ -2,8 +2,9 @@
 import unicode
 import ./calendar { watch_hours }
 import ./expedition { Expedition }
-import ./flight { Flight }
-import ./trim { climb_per_hour, metres_per_kg }
+import ./flight { Flight, after_order }
+import ./load { Item }
+import ./trim { Trim, climb_per_hour, metres_per_kg }
 import ./weather { Layer, Wind, layer_at, layer_depth }
 
 // Advice aims this far inside a layer, and above the ground.
@@ -14,7 +15,7 @@ const compass_points: List<Text> = [
   "NNW",
 ]
 
-pub type Way = no_order | drop(Size) | vent(Size) | underground | too_cold
+pub type Way = no_order | drop(Size) | vent(Size) | underground | too_cold | out_of_reach
 
 // A distant layer is more than one watch's climb or fall away.
 fn watches_to(now: Flight, layer: Layer) -> Size {
@@ -23,17 +24,37 @@ fn watches_to(now: Flight, layer: Layer) -> Size {
   if max(above, below) > climb_per_hour * watch_hours { 2 } else { 1 }
 }
 
-// The cheapest order that would have her well inside the layer when she's had time to get there.
+// An order that would have her in the layer when she's had time to get there. It allows for the
+// ground that she's over now, but not for where she'll drift, which would give the winds away.
 pub fn way_to(now: Flight, layer: Layer) -> Way {
   lowest = max(layer.floor(), now.position.terrain().height) + margin
   highest = layer.floor() + layer_depth - margin
   if lowest > now.ceiling() { return :too_cold }
   if lowest > highest { return :underground }
 
+  // Start from the cheapest order that would leave her balance well inside the layer. On the way
+  // she may touch down before dawn, or lose gas at her ceiling, so lighter ones are tried after it.
   expected = now.trim().balance_height_after(watches_to(now, layer) * watch_hours)
-  if expected < lowest { return :drop((lowest - expected).ceil_div(metres_per_kg)) }
-  if expected > highest { return :vent((expected - highest).ceil_div(metres_per_kg)) }
-  :no_order
+  cheapest = max(lowest - expected, 0).ceil_div(metres_per_kg)
+    - max(expected - highest, 0).ceil_div(metres_per_kg)
+  most = min(cheapest + layer_depth / metres_per_kg, now.load.droppable_kg())
+  for lift in min(cheapest, most)..=most {
+    if not gets_there(now, lift, layer) { continue }
+    return if lift > 0 { :drop(lift) } else if lift < 0 { :vent(-lift) } else { :no_order }
+  }
+
+  :out_of_reach
+}
+
+// `lift` is the kilograms that are dropped or, if it's negative, the cubic metres that are vented.
+fn gets_there(now: Flight, lift: Int, layer: Layer) -> Bool {
+  ground = now.position.terrain().height
+  takes_furs = lift > now.load.droppable_kg() - Item.furs.kg
+  base = if takes_furs { after_order(now, :jettison(:furs)).trim() } else { now.trim() }
+  ordered = Trim { ..base, gas: now.gas + min(lift, 0), kg: now.load.kg() - max(lift, 0) }
+  var later = ordered.after_watch_over(ground) else return false
+  if watches_to(now, layer) == 2 { later = later.after_watch_over(ground) else return false }
+  layer_at(later.height) == layer
 }
 
 pub fn chart(expedition: Expedition) -> Text {
@@ -57,14 +78,17 @@ pub fn chart(expedition: Expedition) -> Text {
 }
 
 fn describe_way(now: Flight, layer: Layer) -> Text {
-  delay = if watches_to(now, layer) > 1 { " (takes two watches)" } else { "" }
+  is_distant = watches_to(now, layer) > 1
+  delay = if is_distant { " (takes two watches)" } else { "" }
   match way_to(now, layer) {
     :no_order => "just wait{delay}"
-    :drop(kg) if kg > now.load.sand => "lose {kg} kg (more than the sand)"
+    :drop(kg) if kg > now.load.sand =>
+      "lose {kg} kg (more than the sand{if is_distant { ", two watches" } else { "" }})"
     :drop(kg) => "drop {kg}{delay}"
     :vent(volume) => "vent {volume}{delay}"
     :underground => "(the ground is too high)"
     :too_cold => "(too cold without furs)"
+    :out_of_reach => "(out of reach for now)"
   }
 }
 

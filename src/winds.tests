@@ -1,3 +1,5 @@
+import ./flight { Order, after_hour, after_order, after_watch }
+import ./rambles { moments_aloft, usual_seeds }
 import ./weather { Weather }
 
 expect describe(Wind { east: 30, north: 0 }) == "E   30 km/h"
@@ -15,7 +17,7 @@ test "the advised order ends the watch in that layer" (seed: u32, watches: Watch
     :no_order => {}
     :drop(kg) => now.obey(:drop_sand(kg))
     :vent(volume) => now.obey(:vent(volume))
-    :underground | :too_cold => panic("the west is low, and the furs are aboard")
+    :underground | :too_cold | :out_of_reach => panic("the west is low, and the furs are aboard")
   }
 
   for _ in 0..watches_to(now, layer) { _ = now.fly_watch() }
@@ -34,4 +36,131 @@ test "the top layer is out of reach without furs" {
   now.obey(:jettison(:furs))
   expect way_to(now, :top) == :too_cold
   expect way_to(now, :high) is :drop(_)
+}
+
+// The printed row for a layer. The top one comes first, below the heading.
+fn row_for(expedition: Expedition, layer: Layer) -> Text {
+  chart(expedition).lines()[5 - Int(layer)]
+}
+
+// What a row says in its last column.
+fn advice_in(row: Str) -> Str { row.split_text("  ").last() else panic("a row has columns") }
+
+// Does as the advice says, and waits for as long as it says. Where it's to lose more than the sand,
+// belongings go first, though not the furs.
+fn follow(now: Flight, advice: Str) -> Flight? {
+  var later = copy now
+  match advice.words().list() {
+    ["just", "wait", ..] => {}
+    ["drop", kg, ..] => later.obey(:drop_sand(try kg.to_int()))
+    ["vent", volume, ..] => later.obey(:vent(try volume.to_int()))
+    ["lose", kg, ..] => {
+      target = now.load.kg() - try kg.to_int()
+      expect target < now.load.kg() - now.load.sand
+      for item in Item.all {
+        if item != :furs and later.load.kg() - later.load.sand > target {
+          later = after_order(later, :jettison(item))
+        }
+      }
+
+      rest = later.load.kg() - target
+      if not 0 <= rest <= later.load.sand { return none }
+      later.obey(:drop_sand(rest))
+    }
+    else => return none
+  }
+
+  later = after_watch(later)
+  if advice.ends_with("two watches)") { after_watch(later) } else { later }
+}
+
+fn check_advice(seed: u32) {
+  for moment in moments_aloft(seed) {
+    now = moment.flight
+    for layer in Layer.all {
+      row = row_for(moment, layer)
+      expect row.contains(" {(1000 * Int(layer)).with_commas()}-")
+      end = follow(now, advice_in(row)) else continue
+      match end.ending {
+        none => expect end.height / 1000 == Int(layer)
+        // The table doesn't know where she'll drift, so higher ground is left to the warning.
+        some(:grounded) => expect end.position.terrain().height > now.position.terrain().height
+        some(:arrived | :blown_away) => {}
+      }
+    }
+  }
+}
+
+test "the printed advice comes true all through a game" { check_advice(each(usual_seeds)) }
+
+test "the printed advice comes true in any weather" (seed: u32) { check_advice(seed) }
+
+// Whether any amount of sand, or none, would get her there without meeting the ground that's below
+// her now.
+fn can_reach_with_sand(now: Flight, layer: Layer) -> Bool {
+  for kg in 0..=now.load.sand {
+    var later = after_order(now, :drop_sand(kg)), lowest = Int.max_value()
+    for _ in 0..4 * watches_to(now, layer) {
+      later = after_hour(later)
+      lowest = min(lowest, later.height)
+    }
+
+    is_clear = later.ending is none and lowest > now.position.terrain().height
+    if is_clear and later.height / 1000 == Int(layer) { return true }
+  }
+
+  false
+}
+
+test "a layer is ruled out only for a true reason" {
+  for moment in moments_aloft(each(usual_seeds)) {
+    now = moment.flight
+    for layer in Layer.all {
+      advice = advice_in(row_for(moment, layer))
+      is_underground = now.position.terrain().height >= 1000 * Int(layer) + 900
+      expect (advice == "(the ground is too high)") == is_underground
+      expect (advice == "(too cold without furs)") == (layer is :top and not now.load.has(:furs))
+      if advice == "(out of reach for now)" { expect not can_reach_with_sand(now, layer) }
+    }
+  }
+}
+
+// The flight after an order at the launch, and then some watches without any.
+fn drifted(seed: u32, order: Order, watches: Size) -> Flight {
+  var now = after_order(Flight.launch(Weather { seed }), order)
+  for _ in 0..watches { now = after_watch(now) }
+  now
+}
+
+test "the gas that's vented at 04:00 leaves her clear of the ground until the sun is up" {
+  now = drifted(3, :drop_sand(60), 17)
+  expect follow(now, "vent 27")?.ending == :grounded  // This would leave her balance at 800 m.
+  expect describe_way(now, :ground) == "vent 21"
+  expect after_watch(after_order(now, :vent(21))).ending is none
+}
+
+test "without the furs, the advice allows for the gas that goes at the ceiling" {
+  now = after_order(drifted(2, :drop_sand(100), 2), :jettison(:furs))
+  expect after_watch(after_order(now, :drop_sand(9))).height < 3000
+  expect describe_way(now, :high) == "drop 23"
+  expect after_watch(after_order(now, :drop_sand(23))).height >= 3000
+}
+
+test "a climb that takes more than the sand says how long it takes, or that it can't be made" {
+  now = after_order(drifted(1, :drop_sand(200), 0), :vent(200))
+  expect describe_way(now, :top) == "lose 157 kg (more than the sand, two watches)"
+  expect describe_way(after_order(now, :vent(100)), :top) == "(out of reach for now)"
+}
+
+test "the table in README.md is the one that's shown" {
+  var expedition = Expedition.start(1)
+  expedition.obey(:release_test_balloon)
+  expect chart(expedition).lines() == [
+    "     layer (m)  wind blows to  to end the watch there",
+    "   4,000-4,999  SE  35 km/h    drop 153 (takes two watches)",
+    "   3,000-3,999  S   23 km/h    drop 101",
+    "   2,000-2,999  NE  23 km/h    drop 51",
+    "   1,000-1,999  E   24 km/h    drop 1",
+    ">        0-999  WSW 10 km/h    vent 20",
+  ]
 }
