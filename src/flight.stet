@@ -117,6 +117,12 @@ pub fn Flight.fly_watch(edit self) -> List<Fix> {
     @hour == old @hour + 4 and @height > @position.terrain().height
   }
 
+  // Wherever she drifts, she rises and sinks as her trim foretold, until the ground is in the way.
+  claim if old @ending is none and (old self).trim().try_watch() returns trial {
+    (if @ending is none { @trim() == trial.end })
+      and if @ending == :grounded { @position.terrain().height >= trial.lowest }
+  }
+
   var track = List<Fix>()
   for _ in 0..watch_hours {
     if @ending is not none { break }
@@ -173,6 +179,10 @@ pub fn Flight.fly_hour(edit self) {
 
   // The crew is never carried above the ceiling. If the furs go while it's higher, it comes down.
   claim @height <= max(limit, old @height - 600)
+
+  spec foretold = (old self).trim().after_hour()
+  claim if @ending is none { @trim() == foretold }
+  claim if @ending == :grounded { @position.terrain().height >= foretold.height }
 
   blowing_at = @hour
   later = @trim().after_hour()

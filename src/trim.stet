@@ -33,15 +33,17 @@ pub fn Trim.after_hour(self) -> Trim {
   later
 }
 
-// This is none if she would touch ground of that height on the way.
-pub fn Trim.after_watch_over(self, ground: Int) -> Trim? {
-  var later = copy self
-  for _ in 0..watch_hours {
-    later = later.after_hour()
-    if later.height <= ground { return none }
+// Her trim at the end of a watch, and the least height at which she ends any of its hours.
+pub data Trial { end: Trim, lowest: Int }
+
+pub fn Trim.try_watch(self) -> Trial {
+  var end = @after_hour(), lowest = end.height
+  for _ in 1..watch_hours {
+    end = end.after_hour()
+    lowest = min(lowest, end.height)
   }
 
-  later
+  Trial { end, lowest }
 }
 
 // The sun moves on, and some gas seeps away.

@@ -2,7 +2,7 @@
 import unicode
 import ./calendar { watch_hours }
 import ./expedition { Expedition }
-import ./flight { Flight, after_order }
+import ./flight { Flight, after_order, after_watch }
 import ./load { Item }
 import ./trim { Trim, climb_per_hour, metres_per_kg }
 import ./weather { Layer, Wind, layer_at, layer_depth }
@@ -27,6 +27,17 @@ fn watches_to(now: Flight, layer: Layer) -> Size {
 // An order that would have her in the layer when she's had time to get there. It allows for the
 // ground that she's over now, but not for where she'll drift, which would give the winds away.
 pub fn way_to(now: Flight, layer: Layer) -> Way {
+  claim if result is :vent(volume) { volume <= now.gas }
+
+  // Doing as it says has her in the layer, unless the flight ends first. If she comes down, it's on
+  // higher ground than what's below her now.
+  claim if now.ending is none and after_following(now, layer, result) returns some(end) {
+    (if end.ending is none { layer_at(end.height) == layer })
+      and if end.ending == :grounded {
+        end.position.terrain().height > now.position.terrain().height
+      }
+  }
+
   lowest = max(layer.floor(), now.position.terrain().height) + margin
   highest = layer.floor() + layer_depth - margin
   if lowest > now.ceiling() { return :too_cold }
@@ -52,9 +63,22 @@ fn gets_there(now: Flight, lift: Int, layer: Layer) -> Bool {
   takes_furs = lift > now.load.droppable_kg() - Item.furs.kg
   base = if takes_furs { after_order(now, :jettison(:furs)).trim() } else { now.trim() }
   ordered = Trim { ..base, gas: now.gas + min(lift, 0), kg: now.load.kg() - max(lift, 0) }
-  var later = ordered.after_watch_over(ground) else return false
-  if watches_to(now, layer) == 2 { later = later.after_watch_over(ground) else return false }
-  layer_at(later.height) == layer
+  first = ordered.try_watch()
+  last = if watches_to(now, layer) == 2 { first.end.try_watch() } else { first }
+  min(first.lowest, last.lowest) > ground and layer_at(last.end.height) == layer
+}
+
+// The real flight once she's had time to get there, or none if there's no order that could be
+// given. Only claims use this.
+fn after_following(now: Flight, layer: Layer, way: Way) -> Flight? {
+  next = after_watch(match way {
+    :no_order => now
+    :drop(kg) if kg <= now.load.sand => after_order(now, :drop_sand(kg))
+    :vent(volume) => after_order(now, :vent(volume))
+    else => return none
+  })
+
+  if watches_to(now, layer) == 2 { after_watch(next) } else { next }
 }
 
 pub fn chart(expedition: Expedition) -> Text {
