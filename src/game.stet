@@ -62,7 +62,10 @@ pub fn Game.respond(edit self, line: Str) -> Text {
 
 fn Game.give_order(edit self, order: Order) -> Text {
   is_test = order is :release_test_balloon
-  if is_test and not @expedition.has_more_to_learn() { return story.nothing_to_learn }
+  if is_test and @expedition.flight.load.test_balloons > 0 and not @expedition.has_more_to_learn() {
+    return story.nothing_to_learn
+  }
+
   @expedition.obey(order) catch _ { return story.refusal(order, @expedition.flight) }
   now = @expedition.flight
   sighting = if is_test { "\n{winds.chart(@expedition)}\n" } else { "" }

@@ -111,6 +111,13 @@ test "a test balloon isn't spent on winds that are known" {
   expect game.expedition.flight.load.test_balloons == 7
 }
 
+test "with no test balloons left, the crew isn't told that it keeps one" {
+  var expedition = Expedition.start(1)
+  for _ in 0..8 { expedition.obey(:release_test_balloon) }
+  var game = Game { expedition }
+  expect game.respond("test") == "The test balloons are all gone.\n"
+}
+
 // Plays the lines, and returns the last reply with its paragraphs unwrapped.
 fn last_reply(seed: u32, lines: Str) -> Text {
   var game = Game(seed), reply = ""
