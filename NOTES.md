@@ -28,7 +28,8 @@
 - The crew vents whatever gas would take them above 4,900 m, or above 3,500 m without the furs.
 - The sky changes at 08:00. A clear one moves her about 550 m up and down, and an overcast one 220 m.
 - The winds hold for six watches and turn during the seventh, and then the crew's readings are void.
-  Some layer always blows east, one north-east and one south-east.
+  While they hold, one layer blows east, one north-east and one south-east. While they turn, some
+  layer still carries her toward the east.
 - The crew knows the wind of each layer that it has been in, and by day the one along the ground.
 - A test balloon weighs 1 kg and shows every layer above, or just the next without the theodolite.
   It's kept if it would show nothing new.

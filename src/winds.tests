@@ -164,3 +164,33 @@ test "the table in README.md is the one that's shown" {
     ">        0-999  WSW 10 km/h    vent 20",
   ]
 }
+
+test "the marked row is her layer, and a wind that's shown is the one that would carry her" {
+  for moment in moments_aloft(each(usual_seeds)) {
+    now = moment.flight
+    next = after_hour(now)
+    for layer in Layer.all {
+      row = row_for(moment, layer)
+      expect row.starts_with(">") == (now.height / 1000 == Int(layer))
+      expect row.contains("?") == (moment.known_wind(layer) is none)
+      if row.contains("?") or next.ending is not none or next.height / 1000 != Int(layer) {
+        continue
+      }
+
+      east = next.position.east - now.position.east
+      north = next.position.north - now.position.north
+      expect row.contains(describe(Wind { east, north }))
+    }
+
+    expect chart(moment).contains("every wind will change") == (now.hour % 28 == 24)
+  }
+}
+
+test "each point of the compass names the way that the air goes" {
+  points = "N NNE NE ENE E ESE SE SSE S SSW SW WSW W WNW NW NNW".words().list()
+  at = each(0..16)
+  angle = (22.5 * F64(at) + each(-9.0, 0.0, 9.0)).to_radians()
+  east = (40.0 * angle.sin()).round().to_int_clamped(-40, 40)
+  north = (40.0 * angle.cos()).round().to_int_clamped(-40, 40)
+  expect describe(Wind { east, north }).words().first() == points[at]
+}
