@@ -1,6 +1,7 @@
 // Sets what the player reads beside what then happens. The wording and the clock are worked out
 // afresh here, and the future is flown hour by hour, so that nothing is taken from the lookout.
 import ./flight { after_hour, after_order }
+import ./load { Item }
 import ./rambles { moments_aloft, usual_seeds }
 
 fn clock(at: Flight) -> Int { (8 + at.hour) % 24 }
@@ -139,5 +140,18 @@ test "the report has the real time, height, ground and stores, and then the wind
 
     expect report.ends_with("{stock}\n\n{winds.chart(moment)}\n{outlook(now)}")
     expect report.lines().all(line => line.size <= 80)
+  }
+}
+
+test "the printed load names just what's aboard, each with its own weight" {
+  for moment in moments_aloft(each(usual_seeds)) {
+    load = moment.flight.load
+    aboard = Item.all.filter(item => load.has(item))
+    total = 380 + 85 + 204 + load.sand + load.test_balloons + aboard.sum(item => item.kg)
+    expect load_list(load).words().list().join(" ")
+      == "envelope and net 380 kg wicker car 85 kg crew of three 204 kg sand {load.sand} kg "
+        + "test balloons {load.test_balloons} kg "
+        + aboard.map(item => "{item.title} {item.kg} kg ").join("")
+        + "TOTAL {total.with_commas()} kg"
   }
 }
