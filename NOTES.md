@@ -22,7 +22,7 @@
 - A warning names the least sand that would lift it, except for one about the chart's edge.
 - The table's order for a layer puts her in it, unless she first drifts onto higher ground, off the
   chart or to the coast. The table doesn't look where she'll drift, so heed the warning that follows.
-  A layer is "out of reach" if losing all that she can wouldn't have her there in time.
+  A layer is "out of reach" if losing everything but the furs wouldn't have her there in time.
 - She climbs or sinks at most 600 m an hour. In each hour she changes height first, and then drifts.
 - A cubic metre of gas seeps away every two hours.
 - The crew vents whatever gas would take them above 4,900 m, or above 3,500 m without the furs.

@@ -3,7 +3,7 @@ import unicode
 import ./calendar { watch_hours }
 import ./expedition { Expedition }
 import ./flight { Flight, after_order, after_watch }
-import ./load { Item }
+import ./load { Item, Load }
 import ./trim { Trim, climb_per_hour, metres_per_kg }
 import ./weather { Layer, Wind, layer_at, layer_depth }
 
@@ -48,7 +48,7 @@ pub fn way_to(now: Flight, layer: Layer) -> Way {
   expected = now.trim().balance_height_after(watches_to(now, layer) * watch_hours)
   cheapest = max(lowest - expected, 0).ceil_div(metres_per_kg)
     - max(expected - highest, 0).ceil_div(metres_per_kg)
-  most = min(cheapest + layer_depth / metres_per_kg, now.load.droppable_kg())
+  most = min(cheapest + layer_depth / metres_per_kg, expendable_kg(now.load))
   for lift in min(cheapest, most)..=most {
     if not gets_there(now, lift, layer) { continue }
     return if lift > 0 { :drop(lift) } else if lift < 0 { :vent(-lift) } else { :no_order }
@@ -57,12 +57,15 @@ pub fn way_to(now: Flight, layer: Layer) -> Way {
   :out_of_reach
 }
 
+// The advice never counts on dropping the furs, since that would lower her ceiling.
+fn expendable_kg(load: Load) -> Int {
+  load.droppable_kg() - if load.has(:furs) { Item.furs.kg } else { 0 }
+}
+
 // `lift` is the kilograms that are dropped or, if it's negative, the cubic metres that are vented.
 fn gets_there(now: Flight, lift: Int, layer: Layer) -> Bool {
   ground = now.position.terrain().height
-  takes_furs = lift > now.load.droppable_kg() - Item.furs.kg
-  base = if takes_furs { after_order(now, :jettison(:furs)).trim() } else { now.trim() }
-  ordered = Trim { ..base, gas: now.gas + min(lift, 0), kg: now.load.kg() - max(lift, 0) }
+  ordered = Trim { ..now.trim(), gas: now.gas + min(lift, 0), kg: now.load.kg() - max(lift, 0) }
   first = ordered.try_watch()
   last = if watches_to(now, layer) == 2 { first.end.try_watch() } else { first }
   min(first.lowest, last.lowest) > ground and layer_at(last.end.height) == layer

@@ -152,6 +152,13 @@ test "a climb that takes more than the sand says how long it takes, or that it c
   expect describe_way(after_order(now, :vent(100)), :top) == "(out of reach for now)"
 }
 
+test "the advice may take all but the furs, even if she then only scrapes into the layer" {
+  now = after_order(drifted(1, :drop_sand(200), 0), :vent(265))
+  expect now.load.droppable_kg() == 215 + 18
+  expect describe_way(now, :top) == "lose 215 kg (more than the sand, two watches)"
+  expect describe_way(after_order(now, :vent(5)), :top) == "(out of reach for now)"
+}
+
 test "the table in README.md is the one that's shown" {
   var expedition = Expedition.start(1)
   expedition.obey(:release_test_balloon)
