@@ -83,6 +83,14 @@ test "each reply describes the flight as it is after the line, and not as it was
   }
 }
 
+test "every kind of order that's carried out is followed by the new outlook" {
+  line = each("drop 9", "drop stove", "vent 9", "test")
+  var game = Game(1)
+  for earlier in ["drop 20", "wait", "wait", "vent 80"] { _ = game.respond(earlier) }
+  reply = game.respond(line)
+  expect reply.contains("WARNING") and reply.ends_with(report.outlook(game.expedition.flight))
+}
+
 test "an order given after the evening report brings its own warning" {
   var game = Game(1)
   for line in ["drop 20", "wait"] { _ = game.respond(line) }

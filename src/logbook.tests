@@ -42,3 +42,10 @@ test "the printed log has the real figures of every watch, and each belonging th
     expect remarks.count("The {item.title} went overboard ({item.kg} kg).") == expected
   }
 }
+
+test "the log names the amounts that were ordered" (kg: u8, volume: u8) {
+  var expedition = Expedition.start(1)
+  expedition.obey(:drop_sand(kg))
+  expedition.obey(:vent(volume))
+  expect text(expedition).ends_with(" Dropped {kg} kg of sand. Vented {volume} m3.\n")
+}
