@@ -180,6 +180,7 @@ pub fn Flight.fly_hour(edit self) {
   // The crew is never carried above the ceiling. If the furs go while it's higher, it comes down.
   claim @height <= max(limit, old @height - 600)
 
+  // Her trim alone foretells her height and gas, which lets the table of winds try an order.
   spec foretold = (old self).trim().after_hour()
   claim if @ending is none { @trim() == foretold }
   claim if @ending == :grounded { @position.terrain().height >= foretold.height }
