@@ -99,6 +99,18 @@ test "an order given after the evening report brings its own warning" {
   expect not game.respond("drop 55").contains("WARNING")
 }
 
+test "sand that only puts off the night's cooling isn't said to prevent it" {
+  var game = Game(13)
+  _ = game.respond("vent 47")
+  noon = game.respond("wait")
+  expect noon.contains("The night's cooling will bring her down in the Barley Downs at 18:00.")
+
+  _ = game.respond("drop 19")
+  evening = game.respond("wait")
+  expect evening.contains("The night's cooling will bring her down in the Barley Downs at 21:00.")
+  expect noon.contains("Dropping 19 kg of sand would keep her safe until 20:00.")
+}
+
 test "an order that can't be carried out spends nothing" {
   (line, reply) = each(
     ("drop 301", "You have 300 kg of sand."),
