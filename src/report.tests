@@ -79,6 +79,42 @@ test "the heights, the warning and its advice all come true" { check_outlooks(ea
 
 test "the outlook comes true in any weather" (seed: u32) { check_outlooks(seed) }
 
+fn is_safe_until(now: Flight, until: Str) -> Bool {
+  var later = copy now
+  while later.ending is none and time(later) != until { later = after_hour(later) }
+  later.ending is not some(:grounded | :blown_away)
+}
+
+// This goes by the printed words alone, and knows nothing of how far the navigator looks.
+fn check_promises(seed: u32) {
+  for moment in moments_aloft(seed) {
+    now = moment.flight
+    said = outlook(now).words().list().join(" ")
+    if not said.lower_ascii().contains("sand") { continue }
+
+    // Gas is always seeping away, so no sand is enough for good.
+    expect said.contains(" safe until ")
+    until = (said.cut_text(" safe until ").1 else panic("it's there")).first_bytes(5)
+    expect not is_safe_until(now, until)
+    if said.cut_text("Dropping ").1 is some(rest) {
+      kg = rest.cut(' ').0.to_int() else panic("not a weight")
+      expect is_safe_until(after_order(now, :drop_sand(kg)), until)
+    } else {
+      for kg in 1..=now.load.sand {
+        expect not is_safe_until(after_order(now, :drop_sand(kg)), until)
+      }
+    }
+  }
+}
+
+test "advice about sand says how long it holds, and is true for that long" {
+  check_promises(each(usual_seeds))
+}
+
+test "advice about sand is true for as long as it says in any weather" (seed: u32) {
+  check_promises(seed)
+}
+
 test "the outlook advises the very last kilogram when it's needed" {
   var now = Expedition.start(1).flight
   now.obey(:vent(325))
