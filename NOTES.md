@@ -19,7 +19,8 @@
 ## Other rules
 - The night is from 20:00 to 05:00. From 16:00 the warning looks ahead to 08:00, and it always looks
   at least two watches ahead. It's worked out again after every order, and never stops a `wait`.
-- A warning names the least sand that would lift it, except for one about the chart's edge.
+- A warning names the least sand that would lift it, except for one about the chart's edge. It says
+  until what hour that keeps her safe, since the danger may only be put off.
 - The table's order for a layer puts her in it, unless she first drifts onto higher ground, off the
   chart or to the coast. The table doesn't look where she'll drift, so heed the warning that follows.
   A layer is "out of reach" if losing everything but the furs wouldn't have her there in time.

@@ -18,6 +18,9 @@ fn watches_ahead(hour: Hour) -> Int {
   if time >= evening_watch { (24 + calendar.launch_time - time).ceil_div(watch_hours) } else { 2 }
 }
 
+// The hour at which the reckoning stops. Nothing is promised beyond it.
+pub fn horizon(now: Hour) -> Hour { now + watches_ahead(now) * watch_hours }
+
 fn reckon(flight: Flight) -> Flight {
   watches = watches_ahead(flight.hour)
   var later = after_watch(after_watch(flight))

@@ -66,8 +66,10 @@ fn danger(warning: Warning) -> Text {
 fn advice(now: Flight, warning: Warning) -> Text {
   // Naming a weight here would do the player's steering, with winds that they haven't measured.
   if warning.cause is :edge_of_chart { return "Find another wind." }
-  if lookout.sand_needed(now) is some(kg) { return "Dropping {kg} kg of sand would prevent it." }
-  "Sand alone won't prevent it. Try another wind, or type load to see what else could go."
+
+  safe = "keep her safe until {clock_text(lookout.horizon(now.hour))}"
+  if lookout.sand_needed(now) is some(kg) { return "Dropping {kg} kg of sand would {safe}." }
+  "Sand alone won't {safe}. Try another wind, or type load to see what else could go."
 }
 
 pub fn load_list(load: Load) -> Text {

@@ -51,11 +51,15 @@ fn true_danger(now: Flight, end: Flight) -> Text {
 }
 
 fn true_advice(now: Flight) -> Text {
+  until = if clock(now) >= 16 { "08:00" } else { "{(clock(now) + 8).zero_pad(2)}:00" }
   for kg in 1..=now.load.sand {
-    if is_saved_by(now, kg) { return "Dropping {kg} kg of sand would prevent it." }
+    if is_saved_by(now, kg) {
+      return "Dropping {kg} kg of sand would keep her safe until {until}."
+    }
   }
 
-  "Sand alone won't prevent it. Try another wind, or type load to see what else could go."
+  "Sand alone won't keep her safe until {until}. "
+    + "Try another wind, or type load to see what else could go."
 }
 
 fn true_outlook(now: Flight) -> Text {
@@ -123,9 +127,9 @@ test "the outlook advises the very last kilogram when it's needed" {
     .words()
     .list()
     .join(" ")
-    .ends_with("Dropping 300 kg of sand would prevent it.")
+    .ends_with("Dropping 300 kg of sand would keep her safe until 16:00.")
   now.obey(:vent(1))
-  expect outlook(now).words().list().join(" ").contains("Sand alone won't prevent it.")
+  expect outlook(now).words().list().join(" ").contains("Sand alone won't keep her safe")
 }
 
 table watch_name(time: Int) -> Str {
