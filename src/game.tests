@@ -138,6 +138,18 @@ test "with no test balloons left, the crew isn't told that it keeps one" {
   expect game.respond("test") == "The test balloons are all gone.\n"
 }
 
+test "the table doesn't count on test balloons, which the crew won't part with as ballast" {
+  var game = Game(1)
+  for line in ["drop 300", "vent 265", "test"] { _ = game.respond(line) }
+  for item in Item.all {
+    if item != :furs { _ = game.respond("drop {item.name}") }
+  }
+
+  for line in ["test", "drop test balloons"] { _ = game.respond(line) }
+  expect game.expedition.flight.load.test_balloons == 7
+  expect game.respond("look").contains("4,000-4,999  SE  35 km/h    (out of reach for now)")
+}
+
 // Plays the lines, and returns the last reply with its paragraphs unwrapped.
 fn last_reply(seed: u32, lines: Str) -> Text {
   var game = Game(seed), reply = ""
