@@ -47,8 +47,8 @@ fn row_for(expedition: Expedition, layer: Layer) -> Text {
 fn advice_in(row: Str) -> Str { row.split_text("  ").last() else panic("a row has columns") }
 
 // Does as the advice says, and waits for as long as it says. Where it's to lose more than the sand,
-// belongings go first, though not the furs.
-fn follow(now: Flight, advice: Str) -> Flight? {
+// belongings go first, though not the furs. It's none only if the advice gives no order.
+fn follow(now: Flight, layer: Layer, advice: Str) -> Flight? {
   var later = copy now
   match advice.words().list() {
     ["just", "wait", ..] => {}
@@ -64,7 +64,13 @@ fn follow(now: Flight, advice: Str) -> Flight? {
       }
 
       rest = later.load.kg() - target
-      if not 0 <= rest <= later.load.sand { return none }
+      expect rest <= later.load.sand
+
+      // A belonging can't be split. If too much has gone, the table says how to make up for it.
+      if rest < 0 {
+        return follow(later, layer, describe_way(later, layer)) else panic("it was given up")
+      }
+
       later.obey(:drop_sand(rest))
     }
     else => return none
@@ -80,7 +86,7 @@ fn check_advice(seed: u32) {
     for layer in Layer.all {
       row = row_for(moment, layer)
       expect row.contains(" {(1000 * Int(layer)).with_commas()}-")
-      end = follow(now, advice_in(row)) else continue
+      end = follow(now, layer, advice_in(row)) else continue
       match end.ending {
         none => expect end.height / 1000 == Int(layer)
         // The table doesn't know where she'll drift, so higher ground is left to the warning.
@@ -134,7 +140,9 @@ fn drifted(seed: u32, order: Order, watches: Size) -> Flight {
 
 test "the gas that's vented at 04:00 leaves her clear of the ground until the sun is up" {
   now = drifted(3, :drop_sand(60), 17)
-  expect follow(now, "vent 27")?.ending == :grounded  // This would leave her balance at 800 m.
+
+  // This would leave her balance at 800 m.
+  expect follow(now, :ground, "vent 27")?.ending == :grounded
   expect describe_way(now, :ground) == "vent 21"
   expect after_watch(after_order(now, :vent(21))).ending is none
 }
