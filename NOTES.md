@@ -23,7 +23,8 @@
   until what hour that keeps her safe, since the danger may only be put off.
 - The table's order for a layer puts her in it, unless she first drifts onto higher ground, off the
   chart or to the coast. The table doesn't look where she'll drift, so heed the warning that follows.
-  A layer is "out of reach" if losing everything but the furs wouldn't have her there in time.
+  A layer is "out of reach" if losing the sand and every belonging but the furs wouldn't have her
+  there in time. Test balloons aren't counted as ballast.
 - She climbs or sinks at most 600 m an hour. In each hour she changes height first, and then drifts.
 - A cubic metre of gas seeps away every two hours.
 - The crew vents whatever gas would take them above 4,900 m, or above 3,500 m without the furs.

@@ -57,9 +57,10 @@ pub fn way_to(now: Flight, layer: Layer) -> Way {
   :out_of_reach
 }
 
-// The advice never counts on dropping the furs, since that would lower her ceiling.
+// The advice never counts on the furs, since dropping them would lower her ceiling, or on the test
+// balloons, which are kept when they'd show nothing new.
 fn expendable_kg(load: Load) -> Int {
-  load.droppable_kg() - if load.has(:furs) { Item.furs.kg } else { 0 }
+  load.sand + Item.all.sum(item => if item != :furs and load.has(item) { item.kg } else { 0 })
 }
 
 // `lift` is the kilograms that are dropped or, if it's negative, the cubic metres that are vented.

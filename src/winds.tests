@@ -160,10 +160,10 @@ test "a climb that takes more than the sand says how long it takes, or that it c
   expect describe_way(after_order(now, :vent(100)), :top) == "(out of reach for now)"
 }
 
-test "the advice may take all but the furs, even if she then only scrapes into the layer" {
-  now = after_order(drifted(1, :drop_sand(200), 0), :vent(265))
-  expect now.load.droppable_kg() == 215 + 18
-  expect describe_way(now, :top) == "lose 215 kg (more than the sand, two watches)"
+test "the advice may take all but the furs and test balloons, even to scrape into the layer" {
+  now = after_order(drifted(1, :drop_sand(200), 0), :vent(257))
+  expect now.load.droppable_kg() == 207 + 18 + 8
+  expect describe_way(now, :top) == "lose 207 kg (more than the sand, two watches)"
   expect describe_way(after_order(now, :vent(5)), :top) == "(out of reach for now)"
 }
 
