@@ -150,6 +150,18 @@ test "the table doesn't count on test balloons, which the crew won't part with a
   expect game.respond("look").contains("4,000-4,999  SE  35 km/h    (out of reach for now)")
 }
 
+test "over the peaks without furs, the table finds the sand that would hold her up until dusk" {
+  to_the_peaks =
+    "w,t,w,d furs,w,d 16,w,w,w,w,d 39,w,w,d 22,w,v 8,w,d 3,w,t,w,d 29,w,w,d 84,w,w,w,w,w"
+  var game = Game(1523)
+  for line in to_the_peaks.split(',') { _ = game.respond(line) }
+  evening = game.respond("look")
+
+  _ = game.respond("drop 76")
+  expect game.respond("wait").contains("Height 3,201 m")
+  expect evening.contains("3,000-3,999  E   23 km/h    drop 76")
+}
+
 // Plays the lines, and returns the last reply with its paragraphs unwrapped.
 fn last_reply(seed: u32, lines: Str) -> Text {
   var game = Game(seed), reply = ""
