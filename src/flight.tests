@@ -2,9 +2,16 @@ import ./weather { Layer }
 
 fn launched() -> Flight { Flight.launch(Weather { seed: 1 }) }
 
-// A flight in balance at about this height, at the launch hour.
-pub fn floating(seed: u32, position: Position, height: Int) -> Flight {
-  var flight = Flight { ..Flight.launch(Weather { seed }), position, height }
+// A flight in balance at about this height, once the orders have been given.
+pub fn floating(
+  seed: u32,
+  position: Position,
+  height: Int,
+  hour: Hour = 0,
+  orders: [Order] = [],
+) -> Flight {
+  var flight = Flight { ..Flight.launch(Weather { seed }), hour, position, height }
+  for order in orders { flight.obey(order) }
   spare = (flight.balance_height() - height) / 20
   flight.obey(if spare > 0 { :vent(spare) } else { :drop_sand(-spare) })
   flight

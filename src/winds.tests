@@ -1,4 +1,5 @@
-import ./flight { Order, after_hour, after_order, after_watch }
+import ./flight { Order, after_hour, after_order, after_watch, floating }
+import ./land { Position }
 import ./rambles { moments_aloft, usual_seeds }
 import ./weather { Weather }
 
@@ -101,32 +102,61 @@ test "the printed advice comes true all through a game" { check_advice(each(usua
 
 test "the printed advice comes true in any weather" (seed: u32) { check_advice(seed) }
 
-// Whether any amount of sand, or none, would get her there without meeting the ground that's below
-// her now.
-fn can_reach_with_sand(now: Flight, layer: Layer) -> Bool {
-  for kg in 0..=now.load.sand {
-    var later = after_order(now, :drop_sand(kg)), lowest = Int.max_value()
-    for _ in 0..4 * watches_to(now, layer) {
-      later = after_hour(later)
-      lowest = min(lowest, later.height)
-    }
-
-    is_clear = later.ending is none and lowest > now.position.terrain().height
-    if is_clear and later.height / 1000 == Int(layer) { return true }
+// Whether she gets there in time without meeting the ground that's below her now.
+fn reaches(now: Flight, layer: Layer) -> Bool {
+  var later = copy now
+  for _ in 0..4 * watches_to(now, layer) {
+    later = after_hour(later)
+    if later.ending is not none or later.height <= now.position.terrain().height { return false }
   }
 
-  false
+  later.height / 1000 == Int(layer)
+}
+
+// Tries each weight of sand, with her belongings and without, and up to the whole sky's worth of
+// gas.
+fn can_reach(now: Flight, layer: Layer) -> Bool {
+  var bare = copy now
+  for item in Item.all {
+    if item != :furs { bare = after_order(bare, :jettison(item)) }
+  }
+
+  for kg in 0..=now.load.sand {
+    if [now, bare].any(start => reaches(after_order(start, :drop_sand(kg)), layer)) { return true }
+  }
+
+  any volume in 1..=250 { reaches(after_order(now, :vent(volume)), layer) }
+}
+
+fn check_reason(now: Flight, layer: Layer, advice: Str) {
+  is_underground = now.position.terrain().height >= 1000 * Int(layer) + 900
+  expect (advice == "(the ground is too high)") == is_underground
+  expect (advice == "(too cold without furs)") == (layer is :top and not now.load.has(:furs))
+  if advice == "(out of reach for now)" { expect not can_reach(now, layer) }
 }
 
 test "a layer is ruled out only for a true reason" {
   for moment in moments_aloft(each(usual_seeds)) {
-    now = moment.flight
     for layer in Layer.all {
-      advice = advice_in(row_for(moment, layer))
-      is_underground = now.position.terrain().height >= 1000 * Int(layer) + 900
-      expect (advice == "(the ground is too high)") == is_underground
-      expect (advice == "(too cold without furs)") == (layer is :top and not now.load.has(:furs))
-      if advice == "(out of reach for now)" { expect not can_reach_with_sand(now, layer) }
+      check_reason(moment.flight, layer, advice_in(row_for(moment, layer)))
+    }
+  }
+}
+
+// Whole games seldom get into the corners, so this puts her there. The chart's middle row has every
+// height of ground that matters: the downs, the desert, the hills, the mountains and the peaks.
+test "a layer is ruled out only for a true reason over any ground, at any watch" (seed: u32) {
+  for east in [400, 1500, 1720, 1820, 1870] {
+    position = Position { east, north: 600 }
+    for hour in 0..24 by 4 {
+      for height in position.terrain().height + 100..4900 by 700 {
+        for now in [
+          floating(seed, position, height, hour),
+          floating(seed, position, height, hour, [:jettison(:furs)]),
+        ] {
+          for layer in Layer.all { check_reason(now, layer, describe_way(now, layer)) }
+        }
+      }
     }
   }
 }
