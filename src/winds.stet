@@ -44,11 +44,11 @@ pub fn way_to(now: Flight, layer: Layer) -> Way {
   if lowest > highest { return :underground }
 
   // Start from the cheapest order that would leave her balance well inside the layer. On the way
-  // she may touch down before dawn, or lose gas at her ceiling, so lighter ones are tried after it.
+  // she may touch down before dawn, or lose gas at her ceiling, so each lighter one is tried too.
   expected = now.trim().balance_height_after(watches_to(now, layer) * watch_hours)
   cheapest = max(lowest - expected, 0).ceil_div(metres_per_kg)
     - max(expected - highest, 0).ceil_div(metres_per_kg)
-  most = min(cheapest + layer_depth / metres_per_kg, expendable_kg(now.load))
+  most = expendable_kg(now.load)
   for lift in min(cheapest, most)..=most {
     if not gets_there(now, lift, layer) { continue }
     return if lift > 0 { :drop(lift) } else if lift < 0 { :vent(-lift) } else { :no_order }
