@@ -97,8 +97,7 @@ fn check_promises(seed: u32) {
     if not said.lower_ascii().contains("sand") { continue }
 
     // Gas is always seeping away, so no sand is enough for good.
-    expect said.contains(" safe until ")
-    until = (said.cut_text(" safe until ").1 else panic("it's there")).first_bytes(5)
+    until = (said.cut_text(" safe until ").1 else panic("no hour is named")).first_bytes(5)
     expect not is_safe_until(now, until)
     if said.cut_text("Dropping ").1 is some(rest) {
       kg = rest.cut(' ').0.to_int() else panic("not a weight")
