@@ -6,6 +6,15 @@
 - **Can a warning know where the wind will take the balloon?** Here it does. Whether cooling brings her
   down depends on the ground that she'll be over, so the navigator's reckoning is exact, even in a wind
   that the crew hasn't measured.
+- **Should the table mark an order that would fly her into higher ground?** Here it doesn't, since that
+  would give away unmeasured winds. The warning comes once the gas is spent. About 1 in 40 of the
+  table's vents meets higher ground, and for about 1 in 6,000 no weight aboard then lifts the warning.
+- **Should the table name the cheapest order?** Here it aims 200 m inside the layer and above the
+  ground. So it may ask for more than would do, or say "more than the sand" where the sand, or just
+  waiting, would scrape in. Over the hills it rules out the lowest layer, which has only 100 m of air.
+- **Can test balloons be thrown out as ballast?** Here they can't, though the load lists them.
+- **Should the player be told of the gas that the crew vents at the ceiling?** Here it shows only in
+  the stores, and the game never names the ceiling of 4,900 m.
 
 ## Rules that must always hold
 1. Gas that I vent and weight that I drop never come back.
