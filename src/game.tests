@@ -162,6 +162,50 @@ test "over the peaks without furs, the table finds the sand that would hold her 
   expect evening.contains("3,000-3,999  E   23 km/h    drop 76")
 }
 
+// Plays the lines, and returns the last reply as it's printed.
+fn reply_to(seed: u32, lines: Str) -> Text {
+  var game = Game(seed), reply = ""
+  for line in lines.split(',') { reply = game.respond(line) }
+  reply
+}
+
+// The lines of a reply, from the table's top row on.
+fn from_top_row(reply: Str) -> List<Str> {
+  (reply.cut_text("to end the watch there\n").1 else panic("there's no table")).lines()
+}
+
+// A row is named by the floor of its layer.
+fn row_at(reply: Str, floor: Int) -> Str { from_top_row(reply)[4 - floor / 1000] }
+
+const down_line = "DOWN: with that order and no other, she would meet the ground at that hour."
+
+test "the table marks a vent that would lose the game, before the gas is gone" {
+  to_the_mountains = "w,d 112,w,w,v 28,w,t,w,d stove,w,d 26,w,v 69,w,d 60,w,v 39,w,w,v 4,w,d furs,"
+    + "w,w,d 59,w,w,d 13,w,w,d mail,w,w,w"
+  expect reply_to(2015, "{to_the_mountains},vent 109").contains("Sand alone won't")
+
+  shown = reply_to(2015, to_the_mountains)
+  expect row_at(shown, 3000).ends_with("  drop 8")
+  expect from_top_row(shown)[2..6] == [
+    "   2,000-2,999  ?              vent 13 DOWN at 03:00",
+    "   1,000-1,999  ?              vent 63 DOWN at 00:00",
+    "         0-999  ?              vent 109 (takes two watches) DOWN at 00:00",
+    down_line,
+  ]
+}
+
+test "just waiting is marked when the night would bring her down" {
+  shown = reply_to(2, "wait,wait")
+  expect row_at(shown, 0).ends_with("  just wait DOWN at 04:00")
+  expect row_at(shown, 1000).ends_with("  drop 27")
+}
+
+test "a table whose orders are all safe says nothing of coming down" {
+  shown = reply_to(1, "wait,wait")
+  expect row_at(shown, 0).ends_with("  just wait")
+  expect not shown.contains("DOWN")
+}
+
 // Plays the lines, and returns the last reply with its paragraphs unwrapped.
 fn last_reply(seed: u32, lines: Str) -> Text {
   var game = Game(seed), reply = ""
