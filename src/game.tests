@@ -206,6 +206,47 @@ test "a table whose orders are all safe says nothing of coming down" {
   expect not shown.contains("DOWN")
 }
 
+// What to type for a row's order, if it gives one. To just wait takes no order, so there `look`
+// shows the warning that she's left with.
+fn line_for(row: Str) -> Text? {
+  advice = row.split_text("  ").last() else panic("a row has columns")
+  match advice.words().list() {
+    ["just", "wait", ..] => "look"
+    ["drop", kg, ..] => "drop {kg}"
+    ["vent", volume, ..] => "vent {volume}"
+    else => none
+  }
+}
+
+// The hour at which a reply warns that she'll come down or strike the ground.
+fn warned_hour(reply: Str) -> Text? {
+  said = reply.words().list().join(" ")
+  (danger, rest) = (try said.cut_text("WARNING: ").1).cut_text(" at ")
+  if danger.contains("off the chart") { return none }
+  (rest else panic("no hour is named")).first_bytes(5)
+}
+
+// This goes by the printed words alone: it types each row's order, and reads the reply.
+fn check_marks(seed: u32) {
+  for moment in moments_aloft(seed) {
+    shown = from_top_row(report.status(moment))
+    for row in shown[..5] {
+      var game = Game { expedition: moment }
+      warned = if line_for(row) is some(line) { warned_hour(game.respond(line)) } else { none }
+      expect row.cut_text(" DOWN at ").1 == warned
+    }
+
+    is_marked = shown[..5].any(row => row.contains("DOWN"))
+    expect shown.find(down_line) == if is_marked { some(5) } else { none }
+  }
+}
+
+test "a row is marked just when its order would bring a warning of the ground, at that hour" {
+  check_marks(each(usual_seeds))
+}
+
+test "the marks agree with the warnings in any weather" (seed: u32) { check_marks(seed) }
+
 // Plays the lines, and returns the last reply with its paragraphs unwrapped.
 fn last_reply(seed: u32, lines: Str) -> Text {
   var game = Game(seed), reply = ""
