@@ -6,9 +6,6 @@
 - **Can a warning know where the wind will take the balloon?** Here it does. Whether cooling brings her
   down depends on the ground that she'll be over, so the navigator's reckoning is exact, even in a wind
   that the crew hasn't measured.
-- **Should the table mark an order that would fly her into higher ground?** Here it doesn't, since that
-  would give away unmeasured winds. The warning comes once the gas is spent. About 1 in 40 of the
-  table's vents meets higher ground, and for about 1 in 6,000 no weight aboard then lifts the warning.
 - **Should the table name the cheapest order?** Here it aims 200 m inside the layer and above the
   ground. So it may ask for more than would do, or say "more than the sand" where the sand, or just
   waiting, would scrape in. Over the hills it rules out the lowest layer, which has only 100 m of air.
@@ -24,6 +21,8 @@
    sleep until morning.
 5. An order spends just what I asked for, and one that's refused spends nothing.
 6. The crossing can be made by steering well, and is seldom made by luck.
+7. An order in the table is marked DOWN just when giving it would leave me with a warning that she'll
+   meet the ground, and at that same hour.
 
 ## Other rules
 - The night is from 20:00 to 05:00. From 16:00 the warning looks ahead to 08:00, and it always looks
@@ -31,9 +30,11 @@
 - A warning names the least sand that would lift it, except for one about the chart's edge. It says
   until what hour that keeps her safe, since the danger may only be put off.
 - The table's order for a layer puts her in it, unless she first drifts onto higher ground, off the
-  chart or to the coast. The table doesn't look where she'll drift, so heed the warning that follows.
+  chart or to the coast. It's chosen by the ground below her now.
   A layer is "out of reach" if losing the sand and every belonging but the furs wouldn't have her
   there in time. Test balloons aren't counted as ballast.
+- A row is marked DOWN even if its wind is `?`, which stays hidden, and its order can still be given.
+  A warning about the chart's edge gives no mark. A row with no order, such as `lose N kg`, has none.
 - She climbs or sinks at most 600 m an hour. In each hour she changes height first, and then drifts.
 - A cubic metre of gas seeps away every two hours.
 - The crew vents whatever gas would take them above 4,900 m, or above 3,500 m without the furs.

@@ -1,9 +1,10 @@
 // The table of winds: what the crew knows of each layer, and what it would cost to go there.
 import unicode
-import ./calendar { watch_hours }
+import ./calendar { Hour, clock_text, watch_hours }
 import ./expedition { Expedition }
 import ./flight { Flight, after_order, after_watch }
 import ./load { Item, Load }
+import ./lookout
 import ./trim { Trim, climb_per_hour, metres_per_kg }
 import ./weather { Layer, Wind, layer_at, layer_depth }
 
@@ -25,7 +26,7 @@ fn watches_to(now: Flight, layer: Layer) -> Size {
 }
 
 // An order that would have her in the layer when she's had time to get there. It allows for the
-// ground that she's over now, but not for where she'll drift, which would give the winds away.
+// ground that she's over now. What she would drift onto is left to `down_at`.
 pub fn way_to(now: Flight, layer: Layer) -> Way {
   claim if result is :vent(volume) { volume <= now.gas }
 
@@ -85,19 +86,47 @@ fn after_following(now: Flight, layer: Layer, way: Way) -> Flight? {
   if watches_to(now, layer) == 2 { after_watch(next) } else { next }
 }
 
+// The flight once a row's order has been given, or none if the row gives no order.
+fn after_giving(now: Flight, way: Way) -> Flight? {
+  match way {
+    :no_order => now
+    :drop(kg) if kg <= now.load.sand => after_order(now, :drop_sand(kg))
+    :vent(volume) => after_order(now, :vent(volume))
+    :drop(_) | :underground | :too_cold | :out_of_reach => none
+  }
+}
+
+// The hour at which the navigator would say that she'll meet the ground, were this order given.
+fn down_at(now: Flight, way: Way) -> Hour? {
+  warned = try lookout.warning(try after_giving(now, way))
+  if warned.cause is :edge_of_chart { none } else { warned.hour }
+}
+
 pub fn chart(expedition: Expedition) -> Text {
   now = expedition.flight
   var rows: List<List<Text>> = [["", "layer (m)", "wind blows to", "to end the watch there"]]
+  var is_any_marked = false
   for _, layer in reverse Layer.all {
+    way = way_to(now, layer)
+    var advice = describe_way(now, layer, way)
+    if down_at(now, way) is some(hour) {
+      advice.add(" DOWN at {clock_text(hour)}")
+      is_any_marked = true
+    }
+
     rows.push([
       if layer == layer_at(now.height) { ">" } else { "" },
       "{layer.floor().with_commas()}-{(layer.floor() + layer_depth - 1).with_commas()}",
       if expedition.known_wind(layer) is some(wind) { describe(wind) } else { "?" },
-      describe_way(now, layer),
+      advice,
     ])
   }
 
   var text = unicode.format_table(rows, [:left, :right])
+  if is_any_marked {
+    text.add("DOWN: with that order and no other, she would meet the ground at that hour.\n")
+  }
+
   if weather.is_turning(now.hour) {
     text.add("The glass is moving: every wind will change during this watch.\n")
   }
@@ -105,10 +134,10 @@ pub fn chart(expedition: Expedition) -> Text {
   text
 }
 
-fn describe_way(now: Flight, layer: Layer) -> Text {
+fn describe_way(now: Flight, layer: Layer, way: Way) -> Text {
   is_distant = watches_to(now, layer) > 1
   delay = if is_distant { " (takes two watches)" } else { "" }
-  match way_to(now, layer) {
+  match way {
     :no_order => "just wait{delay}"
     :drop(kg) if kg > now.load.sand =>
       "lose {kg} kg (more than the sand{if is_distant { ", two watches" } else { "" }})"

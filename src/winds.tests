@@ -26,10 +26,13 @@ test "the advised order ends the watch in that layer" (seed: u32, watches: Watch
   expect layer_at(now.height) == layer
 }
 
+// What a layer's row says, before any mark.
+fn advice_for(now: Flight, layer: Layer) -> Text { describe_way(now, layer, way_to(now, layer)) }
+
 test "a layer that's more than a watch away is marked" {
   now = Flight.launch(Weather { seed: 0 })
-  expect describe_way(now, :top).ends_with("(takes two watches)")
-  expect not describe_way(now, :high).contains("(")
+  expect advice_for(now, :top).ends_with("(takes two watches)")
+  expect not advice_for(now, :high).contains("(")
 }
 
 test "the top layer is out of reach without furs" {
@@ -69,7 +72,7 @@ fn follow(now: Flight, layer: Layer, advice: Str) -> Flight? {
 
       // A belonging can't be split. If too much has gone, the table says how to make up for it.
       if rest < 0 {
-        return follow(later, layer, describe_way(later, layer)) else panic("it was given up")
+        return follow(later, layer, advice_for(later, layer)) else panic("it was given up")
       }
 
       later.obey(:drop_sand(rest))
@@ -78,7 +81,7 @@ fn follow(now: Flight, layer: Layer, advice: Str) -> Flight? {
   }
 
   later = after_watch(later)
-  if advice.ends_with("two watches)") { after_watch(later) } else { later }
+  if advice.contains("two watches)") { after_watch(later) } else { later }
 }
 
 fn check_advice(seed: u32) {
@@ -90,8 +93,11 @@ fn check_advice(seed: u32) {
       end = follow(now, layer, advice_in(row)) else continue
       match end.ending {
         none => expect end.height / 1000 == Int(layer)
-        // The table doesn't know where she'll drift, so higher ground is left to the warning.
-        some(:grounded) => expect end.position.terrain().height > now.position.terrain().height
+        // The order is chosen by the ground below her, and higher ground is left to its mark.
+        some(:grounded) => {
+          expect end.position.terrain().height > now.position.terrain().height
+          expect row.contains("more than the sand") or row.ends_with(clock_text(end.hour))
+        }
         some(:arrived | :blown_away) => {}
       }
     }
@@ -154,7 +160,7 @@ test "a layer is ruled out only for a true reason over any ground, at any watch"
           floating(seed, position, height, hour),
           floating(seed, position, height, hour, [:jettison(:furs)]),
         ] {
-          for layer in Layer.all { check_reason(now, layer, describe_way(now, layer)) }
+          for layer in Layer.all { check_reason(now, layer, advice_for(now, layer)) }
         }
       }
     }
@@ -173,28 +179,28 @@ test "the gas that's vented at 04:00 leaves her clear of the ground until the su
 
   // This would leave her balance at 800 m.
   expect follow(now, :ground, "vent 27")?.ending == :grounded
-  expect describe_way(now, :ground) == "vent 21"
+  expect advice_for(now, :ground) == "vent 21"
   expect after_watch(after_order(now, :vent(21))).ending is none
 }
 
 test "without the furs, the advice allows for the gas that goes at the ceiling" {
   now = after_order(drifted(2, :drop_sand(100), 2), :jettison(:furs))
   expect after_watch(after_order(now, :drop_sand(9))).height < 3000
-  expect describe_way(now, :high) == "drop 23"
+  expect advice_for(now, :high) == "drop 23"
   expect after_watch(after_order(now, :drop_sand(23))).height >= 3000
 }
 
 test "a climb that takes more than the sand says how long it takes, or that it can't be made" {
   now = after_order(drifted(1, :drop_sand(200), 0), :vent(200))
-  expect describe_way(now, :top) == "lose 157 kg (more than the sand, two watches)"
-  expect describe_way(after_order(now, :vent(100)), :top) == "(out of reach for now)"
+  expect advice_for(now, :top) == "lose 157 kg (more than the sand, two watches)"
+  expect advice_for(after_order(now, :vent(100)), :top) == "(out of reach for now)"
 }
 
 test "the advice may take all but the furs and test balloons, even to scrape into the layer" {
   now = after_order(drifted(1, :drop_sand(200), 0), :vent(257))
   expect now.load.droppable_kg() == 207 + 18 + 8
-  expect describe_way(now, :top) == "lose 207 kg (more than the sand, two watches)"
-  expect describe_way(after_order(now, :vent(5)), :top) == "(out of reach for now)"
+  expect advice_for(now, :top) == "lose 207 kg (more than the sand, two watches)"
+  expect advice_for(after_order(now, :vent(5)), :top) == "(out of reach for now)"
 }
 
 test "the table in README.md is the one that's shown" {
