@@ -247,6 +247,27 @@ test "a row is marked just when its order would bring a warning of the ground, a
 
 test "the marks agree with the warnings in any weather" (seed: u32) { check_marks(seed) }
 
+test "the table doesn't ask for a belonging when just waiting would do" {
+  expect reply_to(1, "drop 300,vent 300,wait").contains("Height 1,072 m")
+
+  shown = reply_to(1, "drop 300,vent 300,look")
+  expect row_at(shown, 1000).ends_with("  just wait (only just)")
+  expect row_at(shown, 2000).ends_with("  lose 57 kg (more than the sand)")
+}
+
+test "the table names the least sand that would scrape into a distant layer" {
+  expect reply_to(1, "drop 150,vent 150,drop 147,wait,wait").contains("Height 4,017 m")
+
+  shown = reply_to(1, "drop 150,vent 150,look")
+  expect row_at(shown, 4000).ends_with("  drop 147 (only just, two watches)")
+  expect row_at(shown, 3000).ends_with("  drop 105")
+}
+
+test "an order that only just does is marked like any other" {
+  shown = reply_to(1, "drop 300,vent 325,wait,wait")
+  expect row_at(shown, 0).ends_with("  just wait (only just) DOWN at 00:00")
+}
+
 // Plays the lines, and returns the last reply with its paragraphs unwrapped.
 fn last_reply(seed: u32, lines: Str) -> Text {
   var game = Game(seed), reply = ""
