@@ -167,6 +167,50 @@ test "a layer is ruled out only for a true reason over any ground, at any watch"
   }
 }
 
+// Flies each weight of sand that the row says is too little.
+fn check_thrift(now: Flight, layer: Layer, advice: Str) {
+  if advice.contains("more than the sand") {
+    expect every kg in 0..=now.load.sand { not reaches(after_order(now, :drop_sand(kg)), layer) }
+  }
+
+  if advice.contains("only just") {
+    end = follow(now, layer, advice) else panic("it gives an order")
+    expect end.ending is not none or end.height / 1000 == Int(layer)
+    named = now.load.sand - end.load.sand
+    expect advice.starts_with(if named == 0 { "just wait (" } else { "drop {named} (" })
+    expect every kg in 0..named { not reaches(after_order(now, :drop_sand(kg)), layer) }
+  }
+}
+
+test "more than the sand is asked for only when no sand would do, all through a game" {
+  for moment in moments_aloft(each(usual_seeds)) {
+    for layer in Layer.all {
+      check_thrift(moment.flight, layer, advice_in(row_for(moment, layer)))
+    }
+  }
+}
+
+type Little = Int where 0 <= it <= 60
+
+test "more than the sand is asked for only when no sand would do, wherever it runs low" (
+  seed: u32,
+  sand: Little,
+  vented: Little,
+) {
+  for east in [400, 1720, 1870] {
+    position = Position { east, north: 600 }
+    for hour in 0..24 by 4 {
+      for height in position.terrain().height + 100..4900 by 700 {
+        level = floating(seed, position, height, hour, [:drop_sand(300 - sand)])
+        sinking = after_order(level, :vent(vented))
+        for now in [sinking, after_order(sinking, :jettison(:furs))] {
+          for layer in Layer.all { check_thrift(now, layer, advice_for(now, layer)) }
+        }
+      }
+    }
+  }
+}
+
 // The flight after an order at the launch, and then some watches without any.
 fn drifted(seed: u32, order: Order, watches: Size) -> Flight {
   var now = after_order(Flight.launch(Weather { seed }), order)
