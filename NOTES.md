@@ -6,9 +6,6 @@
 - **Can a warning know where the wind will take the balloon?** Here it does. Whether cooling brings her
   down depends on the ground that she'll be over, so the navigator's reckoning is exact, even in a wind
   that the crew hasn't measured.
-- **Should the table name the cheapest order?** Here it aims 200 m inside the layer and above the
-  ground. So it may ask for more than would do, or say "more than the sand" where the sand, or just
-  waiting, would scrape in. Over the hills it rules out the lowest layer, which has only 100 m of air.
 - **Can test balloons be thrown out as ballast?** Here they can't, though the load lists them.
 - **Should the player be told of the gas that the crew vents at the ceiling?** Here it shows only in
   the stores, and the game never names the ceiling of 4,900 m.
@@ -23,6 +20,7 @@
 6. The crossing can be made by steering well, and is seldom made by luck.
 7. An order in the table is marked DOWN just when giving it would leave me with a warning that she'll
    meet the ground, and at that same hour.
+8. The table never says "more than the sand" when the sand would do over the ground below her.
 
 ## Other rules
 - The night is from 20:00 to 05:00. From 16:00 the warning looks ahead to 08:00, and it always looks
@@ -33,6 +31,9 @@
   chart or to the coast. It's chosen by the ground below her now.
   A layer is "out of reach" if losing the sand and every belonging but the furs wouldn't have her
   there in time. Test balloons aren't counted as ballast.
+- The table aims 200 m inside a layer and above the ground, so over the hills it rules out the lowest
+  layer. Only where that aim takes more than the sand does it name the least sand, or none, that gets
+  her in at all, as "only just".
 - A row is marked DOWN even if its wind is `?`, which stays hidden, and its order can still be given.
   A warning about the chart's edge gives no mark. A row with no order, such as `lose N kg`, has none.
 - She climbs or sinks at most 600 m an hour. In each hour she changes height first, and then drifts.

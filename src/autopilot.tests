@@ -38,6 +38,7 @@ fn merit(expedition: Expedition, layer: Layer) -> Int {
   cost = match winds.way_to(now, layer) {
     :no_order => 0
     :drop(kg) if kg < now.load.droppable_kg() - 30 => kg
+    :only_just(kg) => kg
     :vent(volume) => volume
     else => return Int.min_value()
   }
@@ -54,7 +55,7 @@ fn steer(edit expedition: Expedition) {
 
   best = Layer.all.max_by(layer => merit(expedition, layer)) else panic("there are layers")
   match winds.way_to(expedition.flight, best) {
-    :drop(kg) => lighten(edit expedition, kg)
+    :drop(kg) | :only_just(kg) => lighten(edit expedition, kg)
     :vent(volume) => expedition.obey(:vent(volume))
     else => {}
   }

@@ -16,7 +16,14 @@ const compass_points: List<Text> = [
   "NNW",
 ]
 
-pub type Way = no_order | drop(Size) | vent(Size) | underground | too_cold | out_of_reach
+pub type Way =
+  | no_order
+  | drop(Size)       // This may be more than the sand.
+  | only_just(Size)  // The least sand, perhaps none, that gets her there without the margin.
+  | vent(Size)
+  | underground
+  | too_cold
+  | out_of_reach
 
 // A distant layer is more than one watch's climb or fall away.
 fn watches_to(now: Flight, layer: Layer) -> Size {
@@ -52,10 +59,21 @@ pub fn way_to(now: Flight, layer: Layer) -> Way {
   most = expendable_kg(now.load)
   for lift in min(cheapest, most)..=most {
     if not gets_there(now, lift, layer) { continue }
+
+    // The margin isn't worth a belonging.
+    if lift > now.load.sand and least_sand(now, layer) is some(kg) { return :only_just(kg) }
     return if lift > 0 { :drop(lift) } else if lift < 0 { :vent(-lift) } else { :no_order }
   }
 
   :out_of_reach
+}
+
+fn least_sand(now: Flight, layer: Layer) -> Size? {
+  for kg in 0..=now.load.sand {
+    if gets_there(now, kg, layer) { return kg }
+  }
+
+  none
 }
 
 // The advice never counts on the furs, since dropping them would lower her ceiling, or on the test
@@ -79,6 +97,7 @@ fn after_following(now: Flight, layer: Layer, way: Way) -> Flight? {
   next = after_watch(match way {
     :no_order => now
     :drop(kg) if kg <= now.load.sand => after_order(now, :drop_sand(kg))
+    :only_just(kg) => after_order(now, :drop_sand(kg))
     :vent(volume) => after_order(now, :vent(volume))
     else => return none
   })
@@ -91,6 +110,7 @@ fn after_giving(now: Flight, way: Way) -> Flight? {
   match way {
     :no_order => now
     :drop(kg) if kg <= now.load.sand => after_order(now, :drop_sand(kg))
+    :only_just(kg) => after_order(now, :drop_sand(kg))
     :vent(volume) => after_order(now, :vent(volume))
     :drop(_) | :underground | :too_cold | :out_of_reach => none
   }
@@ -137,11 +157,13 @@ pub fn chart(expedition: Expedition) -> Text {
 fn describe_way(now: Flight, layer: Layer, way: Way) -> Text {
   is_distant = watches_to(now, layer) > 1
   delay = if is_distant { " (takes two watches)" } else { "" }
+  and_delay = if is_distant { ", two watches" } else { "" }
   match way {
     :no_order => "just wait{delay}"
-    :drop(kg) if kg > now.load.sand =>
-      "lose {kg} kg (more than the sand{if is_distant { ", two watches" } else { "" }})"
+    :drop(kg) if kg > now.load.sand => "lose {kg} kg (more than the sand{and_delay})"
     :drop(kg) => "drop {kg}{delay}"
+    :only_just(0) => "just wait (only just{and_delay})"
+    :only_just(kg) => "drop {kg} (only just{and_delay})"
     :vent(volume) => "vent {volume}{delay}"
     :underground => "(the ground is too high)"
     :too_cold => "(too cold without furs)"

@@ -16,7 +16,7 @@ test "the advised order ends the watch in that layer" (seed: u32, watches: Watch
   for _ in 0..watches { _ = now.fly_watch() }
   match way_to(now, layer) {
     :no_order => {}
-    :drop(kg) => now.obey(:drop_sand(kg))
+    :drop(kg) | :only_just(kg) => now.obey(:drop_sand(kg))
     :vent(volume) => now.obey(:vent(volume))
     :underground | :too_cold | :out_of_reach => panic("the west is low, and the furs are aboard")
   }
