@@ -268,6 +268,42 @@ test "an order that only just does is marked like any other" {
   expect row_at(shown, 0).ends_with("  just wait (only just) DOWN at 00:00")
 }
 
+test "gas that goes at the ceiling is in the news and the log" {
+  expect not reply_to(1, "drop 300,wait").contains("ceiling")
+  expect reply_to(1, "drop 300,wait,wait")
+    .starts_with("\nBram has had to vent 112 m3 at her ceiling of 4,900 m.\n")
+
+  [_, launch, _, noon, evening, remark] = reply_to(1, "drop 300,wait,wait,log").lines() else {
+    panic("the log should have three rows and two remarks")
+  }
+
+  expect launch.contains(" 1,145 ") and noon.contains(" 1,143 ") and evening.contains(" 1,029 ")
+  expect remark.trim() == "Lost 112 m3 at the ceiling."
+}
+
+test "without the furs, the news names the lower ceiling" {
+  shown = reply_to(1, "drop furs,drop 150,wait,wait")
+  expect shown.starts_with("\nBram has had to vent 52 m3 at her ceiling of 3,500 m.\n")
+  expect shown.contains("Gas 1,089 m3.")
+}
+
+test "gas that goes at the ceiling in the flight's last watch is told of too" {
+  shown = reply_to(38, "drop 200,w,w,w,w,w,drop furs,w")
+  expect shown.contains("Lost 52 m3 at the ceiling.\n\n+---")
+  expect shown.contains(
+    "\nBram has had to vent 52 m3 at her ceiling of 3,500 m.\n\nThe last of the chart"
+  )
+}
+
+test "nothing is said of a ceiling that she hasn't met" {
+  expect not reply_to(1, each("wait", "wait,wait", "wait,wait,log")).contains("ceiling")
+}
+
+test "help gives both ceilings, and says that gas is lost there" {
+  said = reply_to(1, "help").words().list().join(" ")
+  expect said.contains("ceiling is 4,900 m, or 3,500 m without the furs. Gas is lost there")
+}
+
 // Plays the lines, and returns the last reply with its paragraphs unwrapped.
 fn last_reply(seed: u32, lines: Str) -> Text {
   var game = Game(seed), reply = ""
