@@ -304,6 +304,26 @@ test "help gives both ceilings, and says that gas is lost there" {
   expect said.contains("ceiling is 4,900 m, or 3,500 m without the furs. Gas is lost there")
 }
 
+test "the news begins with all the gas that went in the watch, beyond what seeped away" {
+  for moment in moments_aloft(each(usual_seeds)) {
+    var game = Game { expedition: moment }
+    reply = game.respond("wait")
+    (start, end) = (moment.flight, game.expedition.flight)
+    lost = start.gas - end.gas - (end.hour - start.hour) / 2
+    ceiling = if start.load.has(:furs) { "4,900" } else { "3,500" }
+
+    // At the end of the flight, the news follows the log and the map.
+    news = reply.cut_text(map.text(game.expedition)).1 else reply
+    if lost > 0 {
+      expect news.starts_with("\nBram has had to vent {lost} m3 at her ceiling of {ceiling} m.\n")
+    } else {
+      expect not news.contains("ceiling")
+    }
+
+    expect reply.lines().all(line => line.size <= 80)
+  }
+}
+
 // Plays the lines, and returns the last reply with its paragraphs unwrapped.
 fn last_reply(seed: u32, lines: Str) -> Text {
   var game = Game(seed), reply = ""

@@ -49,3 +49,63 @@ test "the log names the amounts that were ordered" (kg: u8, volume: u8) {
   expedition.obey(:vent(volume))
   expect text(expedition).ends_with(" Dropped {kg} kg of sand. Vented {volume} m3.\n")
 }
+
+// What a reader can learn about the gas from a printed row and the remarks under it.
+data Account { hour: Int, gas: Int, remarks: Text = "" }
+
+fn number(word: Str) -> Int { word.replace(",", "").to_int() else panic("not a number") }
+
+fn read_accounts(printed: Str) -> List<Account> {
+  var accounts = List<Account>()
+  for line in printed.lines()[1..] {
+    if line.starts_with(" ".repeat(remark_indent)) {
+      accounts[accounts.size - 1].remarks.add("{line.trim()} ")
+      continue
+    }
+
+    [date, time, _, _, _, gas, ..] = line.words().list() else panic("not a row")
+    hour = 24 * number(date) + number(time.cut(':').0)
+    accounts.push(Account { hour, gas: number(gas) })
+  }
+
+  accounts
+}
+
+// Adds up the amounts in remarks such as "Vented 14 m3."
+fn Account.total(self, verb: Str) -> Int {
+  @remarks.split_text("{verb} ").list()[1..].sum(rest => number(rest.cut(' ').0))
+}
+
+fn check_accounts(end: Expedition) {
+  accounts = read_accounts(text(end))
+  expect accounts[0].total("Lost") == 0
+  for at, row in accounts[1..] {
+    above = accounts[at]
+    left = above.gas - above.total("Vented") - row.total("Lost")
+    seeped = min(row.hour / 2 - above.hour / 2, left)
+    expect seeped >= 0 and row.gas == left - seeped
+    if row.remarks.contains("ceiling") {
+      expect row.total("Lost") > 0
+      expect row.remarks.starts_with("Lost {row.total("Lost")} m3 at the ceiling.")
+    }
+  }
+}
+
+fn finished(seed: u32) -> Expedition { ramble(seed).last() else panic("a game has an end") }
+
+test "the printed log accounts for all the gas" { check_accounts(finished(each(usual_seeds))) }
+
+test "the printed log accounts for all the gas in any weather" (seed: u32) {
+  check_accounts(finished(seed))
+}
+
+test "the printed log accounts for the gas when there's too little left to seep" {
+  var expedition = Expedition.start(1)
+  expedition.obey(:drop_sand(300))
+  for _ in 0..2 { expedition.fly_watch() }
+  expedition.obey(:vent(1000))
+  expedition.obey(:vent(each(26..=29)))
+  while expedition.flight.ending is none { expedition.fly_watch() }
+  expect expedition.flight.gas == 0
+  check_accounts(expedition)
+}
