@@ -7,8 +7,6 @@
   down depends on the ground that she'll be over, so the navigator's reckoning is exact, even in a wind
   that the crew hasn't measured.
 - **Can test balloons be thrown out as ballast?** Here they can't, though the load lists them.
-- **Should the player be told of the gas that the crew vents at the ceiling?** Here it shows only in
-  the stores, and the game never names the ceiling of 4,900 m.
 
 ## Rules that must always hold
 1. Gas that I vent and weight that I drop never come back.
@@ -21,6 +19,8 @@
 7. An order in the table is marked DOWN just when giving it would leave me with a warning that she'll
    meet the ground, and at that same hour.
 8. The table never says "more than the sand" when the sand would do over the ground below her.
+9. The log accounts for all the gas: from one row to the next, it falls by exactly what I vented, what
+   was lost at the ceiling and what seeped away.
 
 ## Other rules
 - The night is from 20:00 to 05:00. From 16:00 the warning looks ahead to 08:00, and it always looks
@@ -39,6 +39,8 @@
 - She climbs or sinks at most 600 m an hour. In each hour she changes height first, and then drifts.
 - A cubic metre of gas seeps away every two hours.
 - The crew vents whatever gas would take them above 4,900 m, or above 3,500 m without the furs.
+  After such a watch, even the last, the news begins with its total, seepage not counted, and the
+  ceiling that held. The log has that total as the first remark under the row that ends the watch.
 - The sky changes at 08:00. A clear one moves her about 550 m up and down, and an overcast one 220 m.
 - The winds hold for six watches and turn during the seventh, and then the crew's readings are void.
   While they hold, one layer blows east, one north-east and one south-east. While they turn, some

@@ -7,9 +7,14 @@ import ./weather { Layer, Weather, Wind, layer_at, spell }
 
 pub type Discovery = region(Terrain) | sight(Sight)
 
-// The flight between two watches, with what was found on the way and the orders that were then
-// given.
-pub data LogEntry { flight: Flight, discoveries: List<Discovery> = [], orders: List<Order> = [] }
+// The flight between two watches, with what was lost and found on the way and the orders that were
+// then given.
+pub data LogEntry {
+  flight: Flight,
+  lost_at_ceiling: Size = 0,
+  discoveries: List<Discovery> = [],
+  orders: List<Order> = [],
+}
 
 pub type Expedition {
   pub readonly flight: Flight,
@@ -58,6 +63,7 @@ pub fn Expedition.fly_watch(edit self) {
 
   spell_before = spell(@flight.hour)
   found_before = @discoveries.size
+  lost_before = @flight.total_lost_at_ceiling
   for fix in @flight.fly_watch() {
     @track.push(fix.position)
     _ = @known_layers.add(layer_at(fix.height))
@@ -66,7 +72,11 @@ pub fn Expedition.fly_watch(edit self) {
 
   if spell(@flight.hour) != spell_before { @known_layers = Set() }
   @look_around()
-  @log.push(LogEntry { flight: @flight, discoveries: @discoveries[found_before..] })
+  @log.push(LogEntry {
+    flight: @flight,
+    lost_at_ceiling: @flight.total_lost_at_ceiling - lost_before,
+    discoveries: @discoveries[found_before..],
+  })
 }
 
 fn Expedition.discover(edit self, fix: Fix) {
@@ -80,6 +90,9 @@ pub fn Expedition.has_seen(self, sight: Sight) -> Bool { @discoveries.has(:sight
 
 // What was found during the last watch.
 pub fn Expedition.news(self) -> [Discovery] { @log[@log.size - 1].discoveries }
+
+// The gas that the crew had to vent during the last watch.
+pub fn Expedition.lost_at_ceiling(self) -> Size { @log[@log.size - 1].lost_at_ceiling }
 
 // The crew feels the wind that it's in. By day, smoke and shadows show the one along the ground.
 fn Expedition.look_around(edit self) {

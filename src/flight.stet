@@ -17,6 +17,7 @@ pub type Flight {
   pub readonly position: Position = land.launch_field,
   pub readonly height: Int,
   pub readonly gas: Gas = gas_at_launch,
+  pub readonly total_lost_at_ceiling: Size = 0,
   pub readonly load: Load = Load.full(),
   pub readonly ending: Ending? = none,
 }
@@ -186,7 +187,9 @@ pub fn Flight.fly_hour(edit self) {
   claim if @ending == :grounded { @position.terrain().height >= foretold.height }
 
   blowing_at = @hour
-  later = @trim().after_hour()
+  earlier = @trim()
+  later = earlier.after_hour()
+  @total_lost_at_ceiling += earlier.gas - earlier.seepage() - later.gas
   @hour = later.hour
   @gas = later.gas
   ground = @position.terrain().height

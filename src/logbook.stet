@@ -12,7 +12,9 @@ pub fn text(expedition: Expedition) -> Text {
   var page = copy heading
   for entry in expedition.log {
     page.add(figures(entry))
-    remarks = entry.discoveries.map(discovery_remark) + entry.orders.map(order_remark)
+    remarks = ceiling_remarks(entry.lost_at_ceiling)
+      + entry.discoveries.map(discovery_remark)
+      + entry.orders.map(order_remark)
     if not remarks.is_empty() { page.add(paragraph(remarks.join(" "), remark_indent)) }
   }
 
@@ -34,6 +36,10 @@ fn figures(entry: LogEntry) -> Text {
   "{"{day(then.hour)}".pad_start(3)}  {clock_text(then.hour)}"
     + columns.map(((number, width)) => number.with_commas().pad_start(width)).join("")
     + "\n"
+}
+
+fn ceiling_remarks(lost: Size) -> List<Text> {
+  if lost > 0 { ["Lost {lost.with_commas()} m3 at the ceiling."] } else { [] }
 }
 
 fn discovery_remark(discovery: Discovery) -> Text {

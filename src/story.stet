@@ -4,7 +4,7 @@ import ./flight { Ending, Flight, Order }
 import ./land { Terrain }
 import ./load { Item }
 import ./score
-import ./words { paragraph }
+import ./words { metres, paragraph }
 
 pub fn opening(seed: u32) -> Text {
   """
@@ -36,6 +36,9 @@ pub const help = """
   The winds hold for about a day, and then all change. One of them always blows
   east. Reach the Amber Coast without touching the ground. The letters d, v, t,
   w, l and m are short for drop, vent, test, wait, look and map.
+
+  Her ceiling is 4,900 m, or 3,500 m without the furs. Gas is lost there, since
+  Bram must vent whatever would lift her higher.
 
   You score for distance, for wonders seen (pass within 100 km, best by day),
   for belongings kept, and for landing within 100 km of Port Aurel.
@@ -90,6 +93,12 @@ table first_view(terrain: Terrain) -> Str {
 
 pub fn news(expedition: Expedition) -> Text {
   var text = ""
+  lost = expedition.lost_at_ceiling()
+  if lost > 0 {
+    ceiling = metres(expedition.flight.ceiling())
+    text.add("Bram has had to vent {lost.with_commas()} m3 at her ceiling of {ceiling}.\n\n")
+  }
+
   for discovery in expedition.news() {
     text.add(paragraph(match discovery {
       :region(terrain) => first_view(terrain)

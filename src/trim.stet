@@ -48,9 +48,12 @@ pub fn Trim.try_watch(self) -> Trial {
 
 // The sun moves on, and some gas seeps away.
 fn Trim.pass_hour(edit self) {
+  @gas -= @seepage()
   @hour += 1
-  if @hour % 2 == 0 and @gas > 0 { @gas -= 1 }
 }
+
+// The gas that will seep away in the coming hour.
+pub fn Trim.seepage(self) -> Size { min(@hour % 2, @gas) }
 
 fn Trim.next_height(self) -> Int {
   @balance_height().clamp(@height - climb_per_hour, @height + climb_per_hour)
