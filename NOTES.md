@@ -1,12 +1,7 @@
 # Notes
 
 ## Open questions about the spec
-- **Is it one order a watch, or several?** Several. Orders take no time and `wait` flies the watch, so a
-  player can answer a warning and see whether that was enough.
-- **Can a warning know where the wind will take the balloon?** Here it does. Whether cooling brings her
-  down depends on the ground that she'll be over, so the navigator's reckoning is exact, even in a wind
-  that the crew hasn't measured.
-- **Can test balloons be thrown out as ballast?** Here they can't, though the load lists them.
+None.
 
 ## Rules that must always hold
 1. Gas that I vent and weight that I drop never come back.
@@ -23,6 +18,8 @@
    was lost at the ceiling and what seeped away.
 
 ## Other rules
+- Orders take no time, and any number can be given in a watch.
+- The warning's reckoning is exact, even in a wind that the crew hasn't measured.
 - The night is from 20:00 to 05:00. From 16:00 the warning looks ahead to 08:00, and it always looks
   at least two watches ahead. It's worked out again after every order, and never stops a `wait`.
 - A warning names the least sand that would lift it, except for one about the chart's edge. It says
@@ -30,7 +27,8 @@
 - The table's order for a layer puts her in it, unless she first drifts onto higher ground, off the
   chart or to the coast. It's chosen by the ground below her now.
   A layer is "out of reach" if losing the sand and every belonging but the furs wouldn't have her
-  there in time. Test balloons aren't counted as ballast.
+  there in time.
+- Test balloons aren't ballast. They can't be dropped, and the table doesn't count on them.
 - The table aims 200 m inside a layer and above the ground, so over the hills it rules out the lowest
   layer. Only where that aim takes more than the sand does it name the least sand, or none, that gets
   her in at all, as "only just".
@@ -43,8 +41,8 @@
   ceiling that held. The log has that total as the first remark under the row that ends the watch.
 - The sky changes at 08:00. A clear one moves her about 550 m up and down, and an overcast one 220 m.
 - The winds hold for six watches and turn during the seventh, and then the crew's readings are void.
-  While they hold, one layer blows east, one north-east and one south-east. While they turn, some
-  layer still carries her toward the east.
+  Only while they hold is one layer sure to blow east, one north-east and one south-east. While they
+  turn, some layer still carries her toward the east.
 - The crew knows the wind of each layer that it has been in, and by day the one along the ground.
 - A test balloon weighs 1 kg and shows every layer above, or just the next without the theodolite.
   It's kept if it would show nothing new.
@@ -53,5 +51,6 @@
   daylight.
 - The score is 1 for each 10 km east and 50 for each wonder. A crossing adds 300, 25 for each
   belonging kept, and 200 for landing within 100 km of Port Aurel. Quitting gives no score.
+- No printed line is wider than 80 characters.
 - Nothing is saved. The same seed and the same lines play the same game.
 - Winning, losing, quitting and the end of the input all exit with 0.

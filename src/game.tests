@@ -304,6 +304,12 @@ test "help gives both ceilings, and says that gas is lost there" {
   expect said.contains("ceiling is 4,900 m, or 3,500 m without the furs. Gas is lost there")
 }
 
+test "help says that test balloons aren't ballast, and fits a terminal" {
+  said = reply_to(1, "help")
+  expect said.contains("Test balloons aren't ballast")
+  expect said.lines().all(line => line.size <= 80)
+}
+
 test "the news begins with all the gas that went in the watch, beyond what seeped away" {
   for moment in moments_aloft(each(usual_seeds)) {
     var game = Game { expedition: moment }

@@ -38,7 +38,8 @@ pub const help = """
   w, l and m are short for drop, vent, test, wait, look and map.
 
   Her ceiling is 4,900 m, or 3,500 m without the furs. Gas is lost there, since
-  Bram must vent whatever would lift her higher.
+  Bram must vent whatever would lift her higher. Test balloons aren't ballast:
+  the crew won't drop one, or release one that would show nothing new.
 
   You score for distance, for wonders seen (pass within 100 km, best by day),
   for belongings kept, and for landing within 100 km of Port Aurel.
