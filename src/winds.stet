@@ -37,6 +37,15 @@ fn watches_to(now: Flight, layer: Layer) -> Size {
 pub fn way_to(now: Flight, layer: Layer) -> Way {
   claim if result is :vent(volume) { volume <= now.gas }
 
+  // More than the sand is asked for only if no weight of sand would do, nor just waiting.
+  claim if result is :drop(kg) and kg > now.load.sand {
+    every less in 0..=now.load.sand { not gets_there(now, less, layer) }
+  }
+
+  claim if result is :only_just(kg) {
+    kg <= now.load.sand and every less in 0..kg { not gets_there(now, less, layer) }
+  }
+
   // Doing as it says has her in the layer, unless the flight ends first. If she comes down, it's on
   // higher ground than what's below her now.
   claim if now.ending is none and after_following(now, layer, result) returns some(end) {
@@ -118,6 +127,24 @@ fn after_giving(now: Flight, way: Way) -> Flight? {
 
 // The hour at which the navigator would say that she'll meet the ground, were this order given.
 fn down_at(now: Flight, way: Way) -> Hour? {
+  // There's a mark just when the order leaves a warning of the ground, and it has that hour.
+  claim if after_giving(now, way) returns given {
+    if given is some(ordered)
+        and lookout.warning(ordered) is some(told)
+        and told.cause is :cooling | :high_ground | :too_heavy {
+      result == told.hour
+    } else {
+      result is none
+    }
+  }
+
+  // No order brings her down on the way to its layer without a mark that names the hour.
+  claim every layer: Layer {
+    if after_following(now, layer, way) returns some(end) and end.ending == :grounded {
+      result == end.hour
+    }
+  }
+
   warned = try lookout.warning(try after_giving(now, way))
   if warned.cause is :edge_of_chart { none } else { warned.hour }
 }
