@@ -26,6 +26,25 @@ pub type Expedition {
   claim every method { has_gained_nothing(@flight, old @flight) }
   // The crew is asked for orders at the start of each watch, so 16:00 is never flown past.
   claim if @flight.ending is none { @flight.hour % 4 == 0 }
+  // The log accounts for all the gas, from each entry to the next and from the last until now.
+  claim every at in 1..@log.size { accounts_for_gas(@log[at - 1], @log[at]) }
+  claim @log.last() is some(latest)
+    and latest.flight.hour == @flight.hour
+    and latest.flight.total_lost_at_ceiling == @flight.total_lost_at_ceiling
+    and gas_after_orders(latest) == @flight.gas
+
+spec fn gas_after_orders(entry: LogEntry) -> Int {
+  entry.flight.gas - entry.orders.sum(order => if order is :vent(volume) { volume } else { 0 })
+}
+
+// A cubic metre seeps away at each even hour, for as long as there's any.
+spec fn accounts_for_gas(earlier: LogEntry, later: LogEntry) -> Bool {
+  left = gas_after_orders(earlier) - later.lost_at_ceiling
+  seeped = min(later.flight.hour / 2 - earlier.flight.hour / 2, left)
+  later.lost_at_ceiling == later.flight.total_lost_at_ceiling - earlier.flight.total_lost_at_ceiling
+    and seeped >= 0
+    and later.flight.gas == left - seeped
+}
 
 pub fn Expedition.start(seed: u32) -> Expedition {
   launched = Flight.launch(Weather { seed })
@@ -61,22 +80,19 @@ pub fn Expedition.fly_watch(edit self) {
   // The watch that's really flown is the one that the warnings reckon with.
   claim @flight == after_watch(old @flight)
 
-  spell_before = spell(@flight.hour)
+  var later = copy @flight
   found_before = @discoveries.size
-  lost_before = @flight.total_lost_at_ceiling
-  for fix in @flight.fly_watch() {
+  for fix in later.fly_watch() {
     @track.push(fix.position)
     _ = @known_layers.add(layer_at(fix.height))
     @discover(fix)
   }
 
-  if spell(@flight.hour) != spell_before { @known_layers = Set() }
+  if spell(later.hour) != spell(@flight.hour) { @known_layers = Set() }
+  lost_at_ceiling = later.total_lost_at_ceiling - @flight.total_lost_at_ceiling
+  @log.push(LogEntry { flight: later, lost_at_ceiling, discoveries: @discoveries[found_before..] })
+  @flight = later
   @look_around()
-  @log.push(LogEntry {
-    flight: @flight,
-    lost_at_ceiling: @flight.total_lost_at_ceiling - lost_before,
-    discoveries: @discoveries[found_before..],
-  })
 }
 
 fn Expedition.discover(edit self, fix: Fix) {

@@ -124,10 +124,13 @@ pub fn Flight.fly_watch(edit self) -> List<Fix> {
       and if @ending == :grounded { @position.terrain().height >= trial.lowest }
   }
 
+  claim is_accounted_for(old self, self)
+
   var track = List<Fix>()
   for _ in 0..watch_hours {
     if @ending is not none { break }
     @fly_hour()
+    prove is_accounted_for(old self, self)
     track.push(Fix { hour: @hour, position: @position, height: @height })
   }
 
@@ -138,6 +141,13 @@ pub fn after_watch(flight: Flight) -> Flight {
   var later = copy flight
   _ = later.fly_watch()
   later
+}
+
+// All the gas that went is counted as lost at the ceiling, or else seeped away at an even hour.
+pub spec fn is_accounted_for(before: Flight, now: Flight) -> Bool {
+  lost = now.total_lost_at_ceiling - before.total_lost_at_ceiling
+  seeped = min(now.hour / 2 - before.hour / 2, before.gas - lost)
+  lost >= 0 and seeped >= 0 and now.gas == before.gas - lost - seeped
 }
 
 // A flight that has ended stays as it is.
@@ -177,6 +187,7 @@ pub fn Flight.fly_hour(edit self) {
   spec unvalved = max(old @gas - (old @hour % 2), 0)
   spec limit = if (old @load).has(:furs) { 4900 } else { 3500 }
   claim is_valved(Trim { ..@trim(), height: old @height, gas: unvalved, ceiling: limit }, @gas)
+  claim @total_lost_at_ceiling == old @total_lost_at_ceiling + unvalved - @gas
 
   // The crew is never carried above the ceiling. If the furs go while it's higher, it comes down.
   claim @height <= max(limit, old @height - 600)
