@@ -2,7 +2,7 @@
 import unicode
 import ./calendar { Hour, clock_text, watch_hours }
 import ./expedition { Expedition }
-import ./flight { Flight, after_order, after_watch }
+import ./flight { Flight, after_hour, after_order, after_watch }
 import ./load { Item, Load }
 import ./lookout
 import ./trim { Trim, climb_per_hour, metres_per_kg }
@@ -98,6 +98,37 @@ fn gets_there(now: Flight, lift: Int, layer: Layer) -> Bool {
   first = ordered.try_watch()
   last = if watches_to(now, layer) == 2 { first.end.try_watch() } else { first }
   min(first.lowest, last.lowest) > ground and layer_at(last.end.height) == layer
+}
+
+// A weight of sand that the trial turns down wouldn't have done in the real flight either.
+pub proof fn no_sand_is_overlooked(now: Flight, kg: Size, layer: Layer) {
+  require now.ending is none and kg <= now.load.sand and not gets_there(now, kg, layer)
+
+  spec ground = now.position.terrain().height
+  claim if after_order(now, :drop_sand(kg)) returns ordered
+      and after_clearing(ordered, ground) returns some(first)
+      and (if watches_to(now, layer) == 2 {
+        after_clearing(first, ground)
+      } else {
+        some(first)
+      }) returns some(end) {
+    layer_at(end.height) != layer
+  }
+}
+
+// The real flight a watch later, or none if it ends or sinks to this height. Only claims use this.
+fn after_clearing(now: Flight, height: Int) -> Flight? {
+  claim if result is some(end) and now.trim().try_watch() returns trial {
+    end.ending is none and end.trim() == trial.end and trial.lowest > height
+  }
+
+  var later = copy now
+  for _ in 0..4 {
+    later = after_hour(later)
+    if later.ending is not none or later.height <= height { return none }
+  }
+
+  later
 }
 
 // The real flight once she's had time to get there, or none if there's no order that could be
