@@ -268,6 +268,12 @@ test "an order that only just does is marked like any other" {
   expect row_at(shown, 0).ends_with("  just wait (only just) DOWN at 00:00")
 }
 
+test "the widest row fits a terminal" {
+  shown = reply_to(1, "drop 300,wait,wait,vent 202,look")
+  expect row_at(shown, 0).ends_with("  just wait (only just, two watches) DOWN at 04:00")
+  expect shown.lines().all(line => line.size <= 80)
+}
+
 test "gas that goes at the ceiling is in the news and the log" {
   expect not reply_to(1, "drop 300,wait").contains("ceiling")
   expect reply_to(1, "drop 300,wait,wait")
