@@ -16,6 +16,10 @@ None.
 8. The table never says "more than the sand" when the sand would do over the ground below her.
 9. The log accounts for all the gas: from one row to the next, it falls by exactly what I vented, what
    was lost at the ceiling and what seeped away.
+10. What's plotted comes true. If I type the plan's steps and go on waiting, each place, figure,
+    sighting and ending is as plotted.
+11. Plotting changes nothing: the game goes on just as if I hadn't asked.
+12. Apart from its DOWN line, a plot would read the same whatever the unmeasured winds were.
 
 ## Other rules
 - Orders take no time, and any number can be given in a watch.
@@ -49,6 +53,20 @@ None.
 - The flight ends as soon as she's over the Amber Coast, at any height.
 - A wonder is seen from within 100 km. The Chalk Hare, the Drowned City and the Stone Fleet need
   daylight.
+- A plan has any number of steps, each a `drop`, `vent` or `wait` as it would be typed alone. One step
+  that's anything else, even beyond the plot's end, has the whole plan turned down.
+- A plot never enters a watch in which the winds turn. It stops before the first hour in which she
+  would drift in a layer that's `?` now, even if the crew would know it by then. Touching down without
+  drifting needs no wind.
+- The orders of the watch in which a plot stops are tried, even if none of its hours is plotted, and
+  later steps aren't. If one that's tried would be refused, the reply gives just its step's number.
+- A plot has a row for the end of each watch, before the next orders, and one for its last hour. Its
+  `x`, its loss at the ceiling and its wonders go by the plotted hours alone, and not by where she is
+  now. An `x` may hide her track, but never `@`, `P`, `?` or `*`.
+- A plot tells of each unseen wonder in range, without naming it: the first hour at which it would be
+  seen, or else the first at which it's near in the dark.
+- A plot that stops has a DOWN line just when the navigator would warn of the ground at the start of
+  the unfinished watch, after its orders. The hour may lie beyond that watch. Later steps don't count.
 - The score is 1 for each 10 km east and 50 for each wonder. A crossing adds 300, 25 for each
   belonging kept, and 200 for landing within 100 km of Port Aurel. Quitting gives no score.
 - No printed line is wider than 80 characters.
