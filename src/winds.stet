@@ -176,8 +176,7 @@ fn down_at(now: Flight, way: Way) -> Hour? {
     }
   }
 
-  warned = try lookout.warning(try after_giving(now, way))
-  if warned.cause is :edge_of_chart { none } else { warned.hour }
+  lookout.down_at(try after_giving(now, way))
 }
 
 pub fn chart(expedition: Expedition) -> Text {
