@@ -1,18 +1,42 @@
 // Reads what the player types.
+import ./course { Step }
 import ./flight { Order }
 import ./load { Item }
 
-pub type Command = order(Order) | wait | look | load | log | map | help | quit
+pub type Command = order(Order) | wait | plot(List<Step>) | look | load | log | map | help | quit
 
 pub table Mistake | message: Str {
   unknown         | "The crew doesn't know that order. Type help for the list."
   drop_what       | "Drop what? Give whole kilograms of sand (drop 10) or a thing (drop anchor)."
   vent_how_much   | "Vent how much? Give whole cubic metres (vent 10)."
+  not_a_plan      | "A plan is drop, vent and wait, with commas between (plot drop 10, wait, vent 5)."
 }
 
 pub fn parse(line: Str) -> Command {
   lower = line.lower_ascii()
-  words = lower.words().filter(word => word != "the")
+  words = words_of(lower)
+  if words is ["plot" | "p", ..] { return :plot(parse_plan(words[1..])) }
+  parse_single(words)
+}
+
+fn words_of(text: Str) -> List<Str> { text.words().filter(word => word != "the") }
+
+fn parse_plan(words: [Str]) -> List<Step> {
+  if words.is_empty() { return [] }
+  words.join(" ").split(',').map(parse_step)
+}
+
+fn parse_step(text: Str) -> Step {
+  given = parse_single(words_of(text)) catch _ { fail Mistake.not_a_plan }
+  match given {
+    :order(order) if order is not :release_test_balloon => :order(order)
+    :wait => :wait
+    else => fail Mistake.not_a_plan
+  }
+}
+
+// Reads any command but a plot, so that plans can't nest.
+fn parse_single(words: [Str]) -> Command {
   match words {
     ["drop" | "d", ..] => :order(parse_drop(words[1..]) else fail Mistake.drop_what)
     ["vent" | "v", volume] | ["vent" | "v", volume, "m3"] => {

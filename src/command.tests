@@ -43,3 +43,17 @@ test parse {
   "?"    => :help
   "quit" => :quit
 }
+
+test "a plan may have no steps" { expect parse(each("plot", " P ")) == :plot([]) }
+
+test "a step takes any form that's accepted on its own" {
+  line = each("d 5", "DROP 5 kg", "drop sand 5", "drop 5 sand", "d the picnic basket", "v 5 m3")
+  :order(order) = parse(line) else panic("it's an order")
+  expect parse("p {line}, w ,the wait,\t{line}")
+    == :plot([:order(order), :wait, :wait, :order(order)])
+}
+
+test "a plan has only drops, vents and waits" {
+  step = each("", "the", "t", "look", "quit", "plot", "p w", "drop", "vent 0", "w w", "drop 1,000")
+  expect parse(each("plot {step}, wait", "plot wait, {step}")) fails Mistake.not_a_plan
+}

@@ -5,6 +5,7 @@ import ./flight { Ending, Order, after_order, after_watch, has_gained_nothing }
 import ./load
 import ./logbook
 import ./map
+import ./plot
 import ./report
 import ./score
 import ./story
@@ -48,6 +49,7 @@ pub fn Game.respond(edit self, line: Str) -> Text {
   match given {
     :order(order) => @give_order(order)
     :wait => @wait()
+    :plot(plan) => plot.text(@expedition, plan)
     :look => report.status(@expedition)
     :load => report.load_list(@expedition.flight.load)
     :log => logbook.text(@expedition)

@@ -7,6 +7,7 @@ import ./load { Item, Load }
 import ./lookout
 import ./trim { Trim, climb_per_hour, metres_per_kg }
 import ./weather { Layer, Wind, layer_at, layer_depth }
+import ./words { layer_heights }
 
 // Advice aims this far inside a layer, and above the ground.
 const margin = 200
@@ -193,7 +194,7 @@ pub fn chart(expedition: Expedition) -> Text {
 
     rows.push([
       if layer == layer_at(now.height) { ">" } else { "" },
-      "{layer.floor().with_commas()}-{(layer.floor() + layer_depth - 1).with_commas()}",
+      layer_heights(layer),
       if expedition.known_wind(layer) is some(wind) { describe(wind) } else { "?" },
       advice,
     ])

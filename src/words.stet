@@ -1,6 +1,7 @@
 // Small pieces of wording that several reports share.
 import unicode/wrapping
 import ./land { Position }
+import ./weather { Layer, layer_depth }
 
 const line_width = 78
 
@@ -11,6 +12,10 @@ pub fn paragraph(text: Str, indent: Size = 0) -> Text {
 }
 
 pub fn metres(height: Int) -> Text { "{height.with_commas()} m" }
+
+pub fn layer_heights(layer: Layer) -> Text {
+  "{layer.floor().with_commas()}-{(layer.floor() + layer_depth - 1).with_commas()}"
+}
 
 // Where `to` lies, as seen from `from`.
 pub fn offset(from: Position, to: Position) -> Text {

@@ -1,0 +1,41 @@
+// Prints where a plan would take her.
+import ./calendar { Hour, clock_text }
+import ./course { Doubt, Step }
+import ./expedition { Expedition }
+import ./flight { Flight }
+import ./land
+import ./words { layer_heights }
+
+pub fn text(expedition: Expedition, plan: [Step]) -> Text {
+  plotted = course.reckon(expedition, plan)
+  end = plotted.flight
+  match plotted.stop {
+    some(:refused(step)) => "She wouldn't have the stores for step {step}.\n"
+    some(:in_doubt(doubt, down_at)) => stop_line(end.hour, doubt) + down_line(down_at)
+    none => ending_line(end)
+  }
+}
+
+fn ending_line(end: Flight) -> Text {
+  time = clock_text(end.hour)
+  match end.ending else panic("a course that isn't cut short ends with the flight") {
+    :arrived => "She would reach the coast at {time}, "
+      + "{end.position.km_to(land.port_aurel)} km from Port Aurel.\n"
+    :grounded => "She would meet the ground in {end.position.terrain().title} at {time}.\n"
+    :blown_away => "She would be blown off the chart at {time}.\n"
+  }
+}
+
+fn stop_line(hour: Hour, doubt: Doubt) -> Text {
+  reason = match doubt {
+    :winds_turning => "the winds are turning"
+    :unknown_wind(layer) => "the wind at {layer_heights(layer)} m isn't known"
+  }
+
+  "The plot stops at {clock_text(hour)}: {reason}.\n"
+}
+
+fn down_line(down_at: Hour?) -> Text {
+  hour = down_at else return ""
+  "With no more orders, she would be DOWN at {clock_text(hour)}.\n"
+}
