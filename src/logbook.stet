@@ -1,17 +1,17 @@
 // Prints the log: a line for each watch, with remarks below it.
 import ./calendar { clock_text, day }
-import ./expedition { Discovery, Expedition, LogEntry }
-import ./flight { Order }
+import ./expedition { Discovery, Expedition }
+import ./flight { Flight, Order }
 import ./land { launch_field }
 import ./words { paragraph }
 
-const heading = "day  time  km east  km north  height m  gas m3  load kg  sand kg  tests\n"
+pub const heading = "day  time  km east  km north  height m  gas m3  load kg  sand kg  tests\n"
 const remark_indent = 11
 
 pub fn text(expedition: Expedition) -> Text {
   var page = copy heading
   for entry in expedition.log {
-    page.add(figures(entry))
+    page.add(figures(entry.flight))
     remarks = ceiling_remarks(entry.lost_at_ceiling)
       + entry.discoveries.map(discovery_remark)
       + entry.orders.map(order_remark)
@@ -22,8 +22,7 @@ pub fn text(expedition: Expedition) -> Text {
 }
 
 // Positions are measured from the launch field.
-fn figures(entry: LogEntry) -> Text {
-  then = entry.flight
+pub fn figures(then: Flight) -> Text {
   columns = [
     (then.position.east - launch_field.east, 8),
     (then.position.north - launch_field.north, 10),

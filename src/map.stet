@@ -4,13 +4,17 @@ import ./land { Cell, Position, Terrain, cell_height, cell_width, columns, rows 
 import ./sights { Sight }
 import ./words { metres }
 
-pub fn text(expedition: Expedition) -> Text {
+pub fn text(expedition: Expedition) -> Text { chart(expedition, []) + legend() }
+
+// The map without its key, and with an x at each place that's plotted.
+pub fn chart(expedition: Expedition, plotted: [Position]) -> Text {
   var picture = List.filled_by(rows, row => {
     List.filled_by(columns, column => Cell { column, row }.terrain().symbol)
   })
 
-  mark(edit picture, land.port_aurel, 'P')
   for position in expedition.track { mark(edit picture, position, 'o') }
+  for position in plotted { mark(edit picture, position, 'x') }
+  mark(edit picture, land.port_aurel, 'P')
   for sight in Sight.all {
     mark(edit picture, sight.position(), if expedition.has_seen(sight) { '*' } else { '?' })
   }
@@ -18,7 +22,7 @@ pub fn text(expedition: Expedition) -> Text {
   mark(edit picture, expedition.flight.position, '@')
 
   border = "+{"-".repeat(columns)}+\n"
-  border + picture.map(row => "|{row.utf8_lossy()}|\n").join("") + border + legend()
+  border + picture.map(row => "|{row.utf8_lossy()}|\n").join("") + border
 }
 
 // A place that's off the chart gets no mark.

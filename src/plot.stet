@@ -1,19 +1,34 @@
 // Prints where a plan would take her.
-import ./calendar { Hour, clock_text }
+import ./calendar { Hour, clock_text, watch_hours }
 import ./course { Doubt, Step }
 import ./expedition { Expedition }
 import ./flight { Flight }
 import ./land
+import ./logbook
+import ./map
 import ./words { layer_heights }
 
 pub fn text(expedition: Expedition, plan: [Step]) -> Text {
   plotted = course.reckon(expedition, plan)
   end = plotted.flight
-  match plotted.stop {
-    some(:refused(step)) => "She wouldn't have the stores for step {step}.\n"
+  outcome = match plotted.stop {
+    some(:refused(step)) => return "She wouldn't have the stores for step {step}.\n"
     some(:in_doubt(doubt, down_at)) => stop_line(end.hour, doubt) + down_line(down_at)
     none => ending_line(end)
   }
+
+  hours = plotted.hours
+  if hours.is_empty() { return outcome }
+  map.chart(expedition, hours.map(later => later.position)) + rows(hours) + outcome
+}
+
+fn rows(hours: [Flight]) -> Text {
+  var page = copy logbook.heading
+  for at, later in hours {
+    if later.hour % watch_hours == 0 or at == hours.size - 1 { page.add(logbook.figures(later)) }
+  }
+
+  page
 }
 
 fn ending_line(end: Flight) -> Text {

@@ -59,3 +59,62 @@ test "the DOWN line reckons with a wind that isn't known" {
     "With no more orders, she would be DOWN at 15:00.",
   ]
 }
+
+// The chart's rows, without the border above and below.
+fn chart_of(lines: [Text]) -> [Text] { lines[1..16] }
+
+fn marks_in(lines: [Text]) -> Int { chart_of(lines).sum(row => row.count("x")) }
+
+// The rows of a plot or the log, with one space between their columns.
+fn rows_of(lines: [Text]) -> List<Text> {
+  spaced = lines.map(line => line.words().list().join(" "))
+  spaced.filter(line => line.count(" ") == 8 and not line.bytes.any(byte => byte.is_letter()))
+}
+
+test "a plot has the chart with her course on it, and a row for each watch" {
+  lines = reply(1, "test", "plot drop 30")
+  expect chart_of(lines)[7].starts_with("|~~.@xxxxxxxx..ttttt")
+  expect chart_of(lines)[8].starts_with("|~~~.......xx..tttttt")
+  expect marks_in(lines) == 10
+  expect lines[17..] == [
+    "day  time  km east  km north  height m  gas m3  load kg  sand kg  tests",
+    "  1  12:00      96        -8     1,782   1,143    1,071      270      7",
+    "  1  16:00     192       -16     1,742   1,141    1,071      270      7",
+    "  1  20:00     288       -24     1,314   1,139    1,071      270      7",
+    "  2  00:00     384       -32     1,001   1,137    1,071      270      7",
+    "  2  04:00     348       -48       894   1,135    1,071      270      7",
+    "  2  08:00     411       -58     1,240   1,133    1,071      270      7",
+    "The plot stops at 08:00: the winds are turning.",
+  ]
+}
+
+test "a plot spends no sand, and leaves no mark on the map" {
+  expect reply(1, "test,plot drop 30", "look")[3].contains("with 300 kg of sand")
+  expect marks_in(reply(1, "test,plot drop 30", "map")) == 0
+}
+
+test "a watch's row comes before the next watch's orders" {
+  shown = rows_of(reply(1, "test", "plot drop 51, wait, wait, wait, vent 20"))
+  expect shown[2].starts_with("1 20:00 ") and shown[2].ends_with(" 1,139 1,050 249 7")
+  expect shown.last() == "2 08:00 355 86 1,260 1,113 1,050 249 7"
+}
+
+test "a plot that ends mid-watch has a row for that hour" {
+  (seed, orders, plan, count, last) = each(
+    (1, "", "plot", 1, "1 09:00 -9 -4 951 "),
+    (1, "", "plot vent 19", 5, "2 01:00 -144 -64 0 "),
+    (10, "test", "plot drop 200", 5, "2 01:00 -177 184 4,376 "),
+  )
+  shown = rows_of(reply(u32(seed), orders, plan))
+  expect shown.size == count and shown[count - 1].starts_with(last)
+}
+
+test "an x doesn't hide the balloon" {
+  expect chart_of(reply(1, "", "plot")) == chart_of(reply(1, "", "map"))
+}
+
+test "the rows of a plot to the coast become the log's" {
+  plotted = rows_of(reply(141, to_the_last_day, "plot"))
+  expect plotted.size == 6 and plotted[5].starts_with("4 16:00 2,697 -178 4,589 ")
+  expect rows_of(reply(141, "{to_the_last_day},plot,w,w,w,w,w", "w")).last_items(6) == plotted
+}
