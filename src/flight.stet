@@ -110,6 +110,8 @@ pub fn after_order(flight: Flight, order: Order) -> Flight {
 // Where she was at the end of an hour.
 pub data Fix { hour: Hour, position: Position, height: Int }
 
+pub fn Flight.fix(self) -> Fix { Fix { hour: @hour, position: @position, height: @height } }
+
 // Returns her track, which is cut short if the flight ends.
 pub fn Flight.fly_watch(edit self) -> List<Fix> {
   claim self == after_hour(after_hour(after_hour(after_hour(old self))))
@@ -131,7 +133,7 @@ pub fn Flight.fly_watch(edit self) -> List<Fix> {
     if @ending is not none { break }
     @fly_hour()
     prove is_accounted_for(old self, self)
-    track.push(Fix { hour: @hour, position: @position, height: @height })
+    track.push(@fix())
   }
 
   track

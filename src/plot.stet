@@ -6,6 +6,7 @@ import ./flight { Flight }
 import ./land
 import ./logbook
 import ./map
+import ./sights { Sight }
 import ./words { layer_heights }
 
 pub fn text(expedition: Expedition, plan: [Step]) -> Text {
@@ -19,7 +20,11 @@ pub fn text(expedition: Expedition, plan: [Step]) -> Text {
 
   hours = plotted.hours
   if hours.is_empty() { return outcome }
-  map.chart(expedition, hours.map(later => later.position)) + rows(hours) + outcome
+  map.chart(expedition, hours.map(later => later.position))
+    + rows(hours)
+    + ceiling_line(end.total_lost_at_ceiling - expedition.flight.total_lost_at_ceiling)
+    + encounters(expedition, hours).map(wonder_line).join("")
+    + outcome
 }
 
 fn rows(hours: [Flight]) -> Text {
@@ -29,6 +34,33 @@ fn rows(hours: [Flight]) -> Text {
   }
 
   page
+}
+
+fn ceiling_line(lost: Size) -> Text {
+  if lost > 0 { "She would lose {lost.with_commas()} m3 at the ceiling.\n" } else { "" }
+}
+
+// The first hour at which a wonder would be seen or, failing that, in range.
+data Encounter { hour: Hour, is_seen: Bool }
+
+fn encounters(expedition: Expedition, hours: [Flight]) -> List<Encounter> {
+  unseen = Sight.all.filter(sight => not expedition.has_seen(sight))
+  unseen.filter_map(sight => encounter_with(sight, hours)).sorted_by(encounter => encounter.hour)
+}
+
+fn encounter_with(sight: Sight, hours: [Flight]) -> Encounter? {
+  if hours.first_where(later => sight.is_visible_from(later.fix())) is some(seen) {
+    return Encounter { hour: seen.hour, is_seen: true }
+  }
+
+  near = try hours.first_where(later => sight.is_near(later.position))
+  Encounter { hour: near.hour, is_seen: false }
+}
+
+fn wonder_line(encounter: Encounter) -> Text {
+  time = clock_text(encounter.hour)
+  if encounter.is_seen { return "A wonder would be seen at {time}.\n" }
+  "A wonder would be near at {time}, but it needs daylight.\n"
 }
 
 fn ending_line(end: Flight) -> Text {

@@ -118,3 +118,25 @@ test "the rows of a plot to the coast become the log's" {
   expect plotted.size == 6 and plotted[5].starts_with("4 16:00 2,697 -178 4,589 ")
   expect rows_of(reply(141, "{to_the_last_day},plot,w,w,w,w,w", "w")).last_items(6) == plotted
 }
+
+// The sentences that follow the rows.
+fn remarks_of(lines: [Text]) -> List<Text> { lines.filter(line => line.ends_with(".")) }
+
+test "a wonder that's passed in the dark needs daylight" {
+  lines = reply(1, "test", "P d the anchor,drop 20 kg")
+  expect rows_of(lines).last() == "2 08:00 520 96 1,640 1,133 1,051 280 7"
+  expect remarks_of(lines) == [
+    "A wonder would be near at 22:00, but it needs daylight.",
+    "The plot stops at 08:00: the winds are turning.",
+  ]
+}
+
+test "a wonder that's still in range at sunrise has just the hour at which it's seen" {
+  expect remarks_of(reply(1, "test", "plot drop 51, wait, wait, wait, vent 20"))
+    == ["A wonder would be seen at 05:00.", "The plot stops at 08:00: the winds are turning."]
+}
+
+test "a plot gives the gas that would be lost at the ceiling" {
+  expect remarks_of(reply(10, "test", "plot drop 200"))
+    == ["She would lose 7 m3 at the ceiling.", "She would be blown off the chart at 01:00."]
+}

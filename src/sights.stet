@@ -19,7 +19,11 @@ pub table Sight | east: Int | north: Int | glows: Bool | title: Str {
 pub fn Sight.position(self) -> Position { Position { east: @east, north: @north } }
 
 pub fn Sight.is_visible_from(self, fix: Fix) -> Bool {
-  (@glows or is_daylight(fix.hour)) and fix.position.km_to(@position()) <= sighting_range
+  (@glows or is_daylight(fix.hour)) and @is_near(fix.position)
+}
+
+pub fn Sight.is_near(self, position: Position) -> Bool {
+  position.km_to(@position()) <= sighting_range
 }
 
 pub fn Sight.description(self) -> Text {
