@@ -16,7 +16,7 @@ pub type Game { expedition: Expedition, has_quit: Bool = false }
     has_gained_nothing(@expedition.flight, old @expedition.flight)
   }
 
-const prompt = "Your orders? (drop, vent, test, wait, map, load, log, help)\n"
+const prompt = "Your orders? (drop, vent, test, wait, plot, map, load, log, help)\n"
 
 pub fn Game.new(seed: u32) -> Game { Game { expedition: Expedition.start(seed) } }
 

@@ -316,6 +316,14 @@ test "help says that test balloons aren't ballast, and fits a terminal" {
   expect said.lines().all(line => line.size <= 80)
 }
 
+test "help explains plot, p and the x, and the prompt lists plot after wait" {
+  said = reply_to(1, "help").words().list().join(" ")
+  expect said.contains("plot try a plan on paper, as in plot drop 10, wait, vent 5")
+  expect said.contains("w, p, l and m are short for drop, vent, test, wait, plot, look and map.")
+  expect said.contains("An x on its chart is her place after each hour.")
+  expect reply_to(1, "") == "Your orders? (drop, vent, test, wait, plot, map, load, log, help)\n"
+}
+
 test "the news begins with all the gas that went in the watch, beyond what seeped away" {
   for moment in moments_aloft(each(usual_seeds)) {
     var game = Game { expedition: moment }
