@@ -1,4 +1,10 @@
+import random
+import ./flight { after_hour }
 import ./game { Game }
+import ./load { Item }
+import ./rambles { moments_aloft, usual_seeds }
+import ./report
+import ./winds
 
 // The game once these orders have been typed, one to a line.
 fn played(seed: u32, orders: Str) -> Game {
@@ -140,3 +146,153 @@ test "a plot gives the gas that would be lost at the ceiling" {
   expect remarks_of(reply(10, "test", "plot drop 200"))
     == ["She would lose 7 m3 at the ceiling.", "She would be blown off the chart at 01:00."]
 }
+
+// A model of the reply, from the ticket's words. It gives the steps to a real expedition, and takes
+// what the crew knows from the printed table, map and warning.
+fn true_plot(start: Expedition, plan: [Step]) -> Text {
+  layers = winds.chart(start).lines()[1..6].reversed().map(row => "{row[1..].trim()}")
+  var real = copy start, hours = List<Flight>()
+  for at, step in plan + List.filled(7, Step.wait) {
+    if step is :order(order) {
+      real.obey(order) catch _ { return "She wouldn't have the stores for step {at + 1}.\n" }
+      continue
+    }
+
+    var now = copy real.flight
+    if now.hour % 28 == 24 {
+      return true_body(start, hours) + true_stop(now, "the winds are turning", real)
+    }
+
+    for _ in 0..4 {
+      next = after_hour(now)
+      row = layers[next.height / 1000]
+      if next.position != now.position and row.has('?') {
+        reason = "the wind at {row.cut(' ').0} m isn't known"
+        return true_body(start, hours) + true_stop(now, reason, real)
+      }
+
+      hours.push(next)
+      if next.ending is not none { return true_body(start, hours) + true_ending(next) }
+      now = next
+    }
+
+    real.fly_watch()
+    expect real.flight == now and real.track == start.track + hours.map(later => later.position)
+    for sight in Sight.all {
+      expect real.has_seen(sight)
+        == (start.has_seen(sight) or hours.any(later => sees(later, sight)))
+    }
+  }
+
+  panic("the winds turn in every seventh watch")
+}
+
+fn time_of(at: Flight) -> Text { "{((8 + at.hour) % 24).zero_pad(2)}:00" }
+
+fn true_stop(now: Flight, reason: Str, ordered: Expedition) -> Text {
+  stop = "The plot stops at {time_of(now)}: {reason}.\n"
+  said = report.outlook(ordered.flight).words().list().join(" ")
+  warning = said.cut_text("WARNING: ").1 else return stop
+  if warning.contains("off the chart") { return stop }
+
+  hour = (warning.cut_text(" at ").1 else panic("no hour is named")).first_bytes(5)
+  "{stop}With no more orders, she would be DOWN at {hour}.\n"
+}
+
+fn true_ending(end: Flight) -> Text {
+  km = end.position.km_to(land.port_aurel)
+  match end.ending {
+    some(:arrived) => "She would reach the coast at {time_of(end)}, {km} km from Port Aurel.\n"
+    some(:blown_away) => "She would be blown off the chart at {time_of(end)}.\n"
+    else => "She would meet the ground in {end.position.terrain().title} at {time_of(end)}.\n"
+  }
+}
+
+fn true_body(start: Expedition, hours: [Flight]) -> Text {
+  end = hours.last() else return ""
+  shown = hours.filter(later => later.hour % 4 == 0 or later == end)
+  lost = end.total_lost_at_ceiling - start.flight.total_lost_at_ceiling
+  true_chart(start, hours)
+    + "{logbook.text(start).lines()[0]}\n"
+    + shown.map(logbook.figures).join("")
+    + (if lost == 0 { "" } else { "She would lose {lost} m3 at the ceiling.\n" })
+    + true_wonders(start, hours)
+}
+
+fn true_chart(start: Expedition, hours: [Flight]) -> Text {
+  var picture = map.text(start).lines()[..17].map(line => copy line.bytes)
+  for later in hours.filter(later => later.position.is_on_chart()) {
+    edit symbol = picture[15 - later.position.north / 80][1 + later.position.east / 50]
+    if not "@P?*".bytes.has(symbol) { symbol = 'x' }
+  }
+
+  picture.map(row => "{row.utf8_lossy()}\n").join("")
+}
+
+fn is_in_range(at: Flight, sight: Sight) -> Bool { at.position.km_to(sight.position()) <= 100 }
+
+fn sees(at: Flight, sight: Sight) -> Bool {
+  is_in_range(at, sight) and (sight.glows or 5 <= (8 + at.hour) % 24 < 20)
+}
+
+fn true_wonders(start: Expedition, hours: [Flight]) -> Text {
+  var told = Sight.all.filter(sight => start.has_seen(sight)), lines = ""
+  for now in hours {
+    for sight in Sight.all {
+      if told.has(sight) { continue }
+      if sees(now, sight) {
+        lines.add("A wonder would be seen at {time_of(now)}.\n")
+        told.push(sight)
+      } else if is_in_range(now, sight) and not hours.any(later => sees(later, sight)) {
+        lines.add("A wonder would be near at {time_of(now)}, but it needs daylight.\n")
+        told.push(sight)
+      }
+    }
+  }
+
+  lines
+}
+
+fn any_step(edit rng: random.Rng) -> Step {
+  match rng.below(8) {
+    0 => :order(:jettison(Item.all[rng.below(Item.all.size)]))
+    1 | 2 => :order(:drop_sand(1 + rng.below(90)))
+    3 => :order(:vent(1 + rng.below(60)))
+    else => :wait
+  }
+}
+
+// Plots three plans at each moment of a whole game, and returns the replies.
+fn check_plots(seed: u32) -> List<Text> {
+  var rng = random.new(seed), replies = List<Text>()
+  for moment in moments_aloft(seed) {
+    for size in [0, 2, 9] {
+      plan = List.filled_by(size, _ => any_step(edit rng))
+      shown = text(moment, plan)
+      expect shown == true_plot(moment, plan)
+      expect shown.lines().all(line => 0 < line.size <= 80)
+      replies.push(shown)
+    }
+  }
+
+  replies
+}
+
+test "what's plotted comes true, in every kind of reply" {
+  replies = usual_seeds.flat_map(check_plots)
+  kinds = [
+    "the stores",
+    "would lose",
+    "be seen",
+    "needs daylight",
+    "the coast",
+    "the ground",
+    "off the chart",
+    "turning.\nWith no more",
+    "known.\nWith no more",
+  ]
+  for kind in kinds { expect replies.any(shown => shown.contains(kind)) }
+  expect replies.any(shown => shown.count("A wonder") > 1)
+}
+
+test "what's plotted comes true in any weather" (seed: u32) { _ = check_plots(seed) }
