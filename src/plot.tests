@@ -4,6 +4,7 @@ import ./game { Game }
 import ./load { Item }
 import ./rambles { moments_aloft, usual_seeds }
 import ./report
+import ./weather { Layer }
 import ./winds
 
 // The game once these orders have been typed, one to a line.
@@ -296,3 +297,42 @@ test "what's plotted comes true, in every kind of reply" {
 }
 
 test "what's plotted comes true in any weather" (seed: u32) { _ = check_plots(seed) }
+
+test "a crossing goes just the same with a plot before every line" {
+  plan = each("plot", "plot drop furs, drop 40, wait, vent 9", "plot drop 301", "plot test")
+  var plain = Game(141), curious = Game(141)
+  for line in "{to_the_last_day},w,w,w,w,w,w".split(',') {
+    _ = curious.respond(plan)
+    expect curious.respond(line) == plain.respond(line)
+  }
+
+  expect curious.is_over()
+}
+
+// Whether two launches have the same winds in the table, and the same sky for the day.
+fn look_alike(one: Expedition, other: Expedition) -> Bool {
+  one.flight.weather.sky(0) == other.flight.weather.sky(0)
+    and Layer.all.all(layer => one.known_wind(layer) == other.known_wind(layer))
+}
+
+test "apart from its DOWN line, a plot reads the same in weathers that look alike" (
+  plan: List<Step>,
+) {
+  launches = List.filled_by(200, seed => Expedition.start(u32(seed)))
+  var pairs = 0
+  for at, one in launches {
+    for other in launches[..at] {
+      if not look_alike(one, other) { continue }
+
+      // The vent keeps her in the one wind that's known, for a longer plot.
+      for steps in [plan, [Step.order(:vent(19))] + plan] {
+        expect text(one, steps).cut_text("With no more").0
+          == text(other, steps).cut_text("With no more").0
+      }
+
+      pairs += 1
+    }
+  }
+
+  expect pairs >= 20
+}

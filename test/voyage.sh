@@ -21,3 +21,12 @@ expect_text 'She comes down in the Barley Downs'
 # A huge line, bytes that aren't text and CR LF endings don't stop the game.
 { head -c 10000000 /dev/zero | tr '\0' 9; printf '\n\377\376\ndrop 5\r\n'; } | "$PROGRAM" > out
 expect_text 'Load 1,097 kg'
+
+# A plan of a million steps is read to its end, and a plot inside a plot is turned down at any depth.
+repeated() { yes "$1" | head -n 1000000 | tr -d '\n'; }
+{ printf 'test\nplot drop 30'; repeated ', wait'; echo ', drop 301'; } | "$PROGRAM" --seed 1 > out
+expect_text 'The plot stops at 08:00: the winds are turning.'
+{ printf 'plot '; repeated 'wait, '; echo map; } | "$PROGRAM" --seed 1 > out
+expect_text 'A plan is drop, vent and wait'
+{ repeated 'plot '; echo wait; } | "$PROGRAM" --seed 1 > out
+expect_text 'A plan is drop, vent and wait'
