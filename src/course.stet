@@ -1,8 +1,11 @@
 // Tries a plan on a copy of the real flight, for as far as the crew knows the winds.
+part unmeasured
+
 import ./calendar { Hour, watch_hours }
 import ./expedition { Expedition }
 import ./flight { Flight, Order, after_hour, after_order, after_watch }
 import ./lookout
+import ./trim { Trim }
 import ./weather { Layer, is_turning, layer_at }
 
 pub type Step = order(Order) | wait
