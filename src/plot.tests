@@ -1,5 +1,5 @@
 import random
-import ./flight { after_hour }
+import ./flight { after_hour, floating }
 import ./game { Game }
 import ./load { Item }
 import ./rambles { moments_aloft, usual_seeds }
@@ -335,4 +335,13 @@ test "apart from its DOWN line, a plot reads the same in weathers that look alik
   }
 
   expect pairs >= 20
+}
+
+test "wonders are told in the order of their hours, even going west" {
+  hours = [
+    floating(1, Sight.stone_fleet.position(), 1500, hour: 3),
+    floating(1, Sight.drowned_city.position(), 1500, hour: 18),
+  ]
+  expect encounters(Expedition.start(1), hours)
+    == [Encounter { hour: 3, is_seen: true }, Encounter { hour: 18, is_seen: false }]
 }
