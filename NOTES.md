@@ -1,7 +1,10 @@
 # Notes
 
 ## Open questions about the spec
-None.
+- Should a long `wait` stop for the evening's warning? The ticket for `wait 3` cuts it short only if the
+  flight ends, but then `wait 6` at 08:00 could fly into the night and come down with no warning,
+  against rule 4 and SPEC.md. The rule is kept: see "A `wait` stops early" below. Any new warning at
+  16:00 stops it, and not just one of the cooling, since rule 4 says that silence means a safe night.
 
 ## Rules that must always hold
 1. Gas that I vent and weight that I drop never come back.
@@ -20,12 +23,21 @@ None.
     sighting and ending is as plotted.
 11. Plotting changes nothing: the game goes on just as if I hadn't asked.
 12. Apart from its DOWN line, a plot would read the same whatever the unmeasured winds were.
+13. After a `wait` with a count, the flight, the log, the map, the winds that I know and the score are
+    just as if I'd typed `wait` once for each watch that was flown.
+14. No news is lost, and none is told twice.
 
 ## Other rules
 - Orders take no time, and any number can be given in a watch.
 - The warning's reckoning is exact, even in a wind that the crew hasn't measured.
 - The night is from 20:00 to 05:00. From 16:00 the warning looks ahead to 08:00, and it always looks
-  at least two watches ahead. It's worked out again after every order, and never stops a `wait`.
+  at least two watches ahead. It's worked out again after every order, and never refuses a `wait`.
+- A `wait` takes a count from 1 to 6, written like the amount of a `vent`, and is 1 without one. With
+  anything else after it, no time passes. The word "the" is ignored there, as in every order.
+- A `wait` replies with each watch's news in turn, and then the last watch's report, or has all that
+  news in the closing pages. The log has a row for every watch.
+- A `wait` stops early if the flight ends, or at 16:00 if the navigator then has a warning and had none
+  when it was typed. The rest of its count is forgotten. A warning at any other hour doesn't stop it.
 - A warning names the least sand that would lift it, except for one about the chart's edge. It says
   until what hour that keeps her safe, since the danger may only be put off.
 - The table's order for a layer puts her in it, unless she first drifts onto higher ground, off the
@@ -41,7 +53,7 @@ None.
 - She climbs or sinks at most 600 m an hour. In each hour she changes height first, and then drifts.
 - A cubic metre of gas seeps away every two hours.
 - The crew vents whatever gas would take them above 4,900 m, or above 3,500 m without the furs.
-  After such a watch, even the last, the news begins with its total, seepage not counted, and the
+  After such a watch, even the last, its news begins with its total, seepage not counted, and the
   ceiling that held. The log has that total as the first remark under the row that ends the watch.
 - The sky changes at 08:00. A clear one moves her about 550 m up and down, and an overcast one 220 m.
 - The winds hold for six watches and turn during the seventh, and then the crew's readings are void.
@@ -53,8 +65,9 @@ None.
 - The flight ends as soon as she's over the Amber Coast, at any height.
 - A wonder is seen from within 100 km. The Chalk Hare, the Drowned City and the Stone Fleet need
   daylight.
-- A plan has any number of steps, each a `drop`, `vent` or `wait` as it would be typed alone. One step
-  that's anything else, even beyond the plot's end, has the whole plan turned down.
+- A plan has any number of steps, each a `drop`, `vent` or `wait` as it would be typed alone, but a
+  `wait` takes no count. One step that's anything else, even beyond the plot's end, has the whole plan
+  turned down.
 - A plot never enters a watch in which the winds turn. It stops before the first hour in which she
   would drift in a layer that's `?` now, even if the crew would know it by then. Touching down without
   drifting needs no wind.
