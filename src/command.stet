@@ -3,12 +3,24 @@ import ./course { Step }
 import ./flight { Order }
 import ./load { Item }
 
-pub type Command = order(Order) | wait | plot(List<Step>) | look | load | log | map | help | quit
+pub type Watches = Int where 1 <= it <= 6
+
+pub type Command =
+  | order(Order)
+  | wait(Watches)
+  | plot(List<Step>)
+  | look
+  | load
+  | log
+  | map
+  | help
+  | quit
 
 pub table Mistake | message: Str {
   unknown         | "The crew doesn't know that order. Type help for the list."
   drop_what       | "Drop what? Give whole kilograms of sand (drop 10) or a thing (drop anchor)."
   vent_how_much   | "Vent how much? Give whole cubic metres (vent 10)."
+  wait_how_long   | "Wait how long? Give 1 to 6 watches (wait 3)."
   not_a_plan      | "A plan is drop, vent and wait, with commas between (plot drop 10, wait, vent 5)."
 }
 
@@ -27,10 +39,11 @@ fn parse_plan(words: [Str]) -> List<Step> {
 }
 
 fn parse_step(text: Str) -> Step {
-  given = parse_single(words_of(text)) catch _ { fail Mistake.not_a_plan }
+  words = words_of(text)
+  given = parse_single(words) catch _ { fail Mistake.not_a_plan }
   match given {
     :order(order) if order is not :release_test_balloon => :order(order)
-    :wait => :wait
+    :wait(_) if words.size == 1 => :wait  // In a plan it takes no count, not even 1.
     else => fail Mistake.not_a_plan
   }
 }
@@ -44,7 +57,7 @@ fn parse_single(words: [Str]) -> Command {
     }
     ["vent" | "v", ..] => fail Mistake.vent_how_much
     ["test" | "t"] => :order(:release_test_balloon)
-    ["wait" | "w"] => :wait
+    ["wait" | "w", ..] => :wait(parse_watches(words[1..]) else fail Mistake.wait_how_long)
     ["look" | "l"] => :look
     ["load"] => :load
     ["log"] => :log
@@ -68,6 +81,14 @@ fn parse_drop(words: [Str]) -> Order? {
 // The picnic basket answers to "picnic", "basket" and "picnic basket".
 fn is_called(item: Item, name: Str) -> Bool {
   item.name == name or item.title == name or item.title.words().has(name)
+}
+
+fn parse_watches(words: [Str]) -> Watches? {
+  match words {
+    [] => 1
+    [count] => Watches.of(try parse_amount(count))
+    else => none
+  }
 }
 
 fn parse_amount(word: Str) -> Size? {

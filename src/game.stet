@@ -1,7 +1,7 @@
 // The conversation: a line comes in, and some lines go out.
-import ./command { Command }
+import ./command { Command, Watches }
 import ./expedition { Expedition }
-import ./flight { Ending, Order, after_order, after_watch, has_gained_nothing }
+import ./flight { Ending, Order, after_order, after_watches, has_gained_nothing }
 import ./load
 import ./logbook
 import ./map
@@ -36,7 +36,7 @@ pub fn Game.respond(edit self, line: Str) -> Text {
       :order(:release_test_balloon) if not before.has_more_to_learn() =>
         identical(@expedition, before)
       :order(order) => @expedition.flight == after_order(before.flight, order)
-      :wait => @expedition.flight == after_watch(before.flight)
+      :wait(watches) => @expedition.flight == after_watches(before.flight, watches)
       else => identical(@expedition, before)
     }
   }
@@ -48,7 +48,7 @@ pub fn Game.respond(edit self, line: Str) -> Text {
   given = command.parse(line) catch mistake { return "{mistake.message}\n" }
   match given {
     :order(order) => @give_order(order)
-    :wait => @wait()
+    :wait(watches) => @wait(watches)
     :plot(plan) => plot.text(@expedition, plan)
     :look => report.status(@expedition)
     :load => report.load_list(@expedition.flight.load)
@@ -74,10 +74,14 @@ fn Game.give_order(edit self, order: Order) -> Text {
   story.order_done(order) + report.stores(now) + sighting + report.outlook(now)
 }
 
-fn Game.wait(edit self) -> Text {
-  @expedition.fly_watch()
-  news = "\n" + story.news(@expedition)
-  if @expedition.flight.ending is some(ending) { return @closing(news, ending) }
+fn Game.wait(edit self, watches: Watches) -> Text {
+  var news = "\n"
+  for _ in 0..watches {
+    @expedition.fly_watch()
+    news.add(story.news(@expedition))
+    if @expedition.flight.ending is some(ending) { return @closing(news, ending) }
+  }
+
   news + report.status(@expedition) + prompt
 }
 

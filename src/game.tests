@@ -344,6 +344,94 @@ test "the news begins with all the gas that went in the watch, beyond what seepe
   }
 }
 
+test "six watches with no news read like the last of six plain waits, and fill the log" {
+  reply = reply_to(1, "test,drop 30,wait 6")
+  expect reply == reply_to(1, "test,drop 30,w,w,w,w,w,w")
+  expect reply.starts_with("\n== Day 2, 08:00: the forenoon watch, clear ==\nHeight 1,240 m")
+  expect reply.contains("Gas 1,133 m3.")
+
+  rows = reply_to(1, "test,drop 30,wait 6,log").lines()[3..].join("\n")
+  expect rows.lines().size == 6 and reply_to(1, "test,drop 30,plot").contains(rows)
+}
+
+// The heading of each report in a reply, as far as its hour.
+fn reports_in(reply: Str) -> List<Str> {
+  reply.lines().filter(line => line.starts_with("== Day")).map(line => line[3..15])
+}
+
+// The floors of the layers whose wind is `?`, from the top down.
+fn unknown_layers(reply: Str) -> List<Int> {
+  [4000, 3000, 2000, 1000, 0].filter(floor => row_at(reply, floor).contains("?"))
+}
+
+test "a wonder from the middle of a long wait is told once, and turned winds are forgotten" {
+  reply = reply_to(1, "test,drop 51,W 3,vent 20,w 4")
+  expect reply.count("You sight the Chalk Hare!") == 1
+  expect reports_in(reply) == ["Day 2, 12:00"] and reply.contains("Height 1,708 m")
+  expect unknown_layers(reply) == [4000, 3000, 2000]
+}
+
+test "the winds that she climbs through in a long wait are learned" {
+  reply = reply_to(1, "drop 102,wait 2")
+  expect reports_in(reply) == ["Day 1, 16:00"] and reply.contains("Height 3,162 m")
+  expect unknown_layers(reply) == [4000]
+}
+
+fn expect_paragraphs(text: Str, openings: [Str]) {
+  paragraphs = text.trim().split_text("\n\n").list()
+  expect paragraphs.size == openings.size
+  for at, opening in openings { expect paragraphs[at].starts_with(opening) }
+}
+
+const to_the_teeth = "test,drop 100,wait 3,drop 55,wait 6,drop 62,wait 6"
+
+test "a long wait tells each watch's news in order, with a line for each loss at the ceiling" {
+  reply = reply_to(141, to_the_teeth)
+  expect reports_in(reply) == ["Day 3, 20:00"]
+  expect_paragraphs(reply.cut_text("== Day").0, [
+    "The Glass Desert begins",
+    "You sight the Stone Fleet!",
+    "Bram has had to vent 7 m3 at her ceiling of 4,900 m.",
+    "Goat bells.",
+    "The Sawtooth Range slides",
+    "Bram has had to vent 1 m3 at her ceiling of 4,900 m.",
+    "You are over the White Teeth.",
+  ])
+}
+
+test "a long wait ends with the flight, and all its news follows the log and the map" {
+  var game = Game(141)
+  for line in to_the_teeth.split(',') { _ = game.respond(line) }
+  reply = game.respond("wait 6")
+  (log, rest) = reply.cut_text(map.text(game.expedition))
+  expect reports_in(reply).is_empty() and game.expedition.flight.hour == 60 + 5 * 4
+  expect log.starts_with("\n== The log") and log.contains("\n  4  16:00 ")
+  expect_paragraphs(rest else panic("there's no map"), [
+    "The mountains are behind you!",
+    "Gulls,",
+    "You pull the rip line",
+    "  2,",
+  ])
+
+  expect reply.words().list().last_items(2) == ["SCORE", "794"]
+}
+
+test "a count that's turned down takes no time, and `wait 1` is `wait`" {
+  word = each("wait", "w")
+  var game = Game(1)
+  for rest in ["0", "7", "-1", "two", "1.5", "2 3", "99999999999999999999999"] {
+    expect game.respond("{word} {rest}") == "Wait how long? Give 1 to 6 watches (wait 3).\n"
+  }
+
+  for line in ["plot wait 2", "plot w 1"] {
+    expect game.respond(line)
+      == "A plan is drop, vent and wait, with commas between (plot drop 10, wait, vent 5).\n"
+  }
+
+  expect reports_in(game.respond("look")) == ["Day 1, 08:00"]
+  expect game.respond("wait 1") == reply_to(1, "wait")
+}
+
 // Plays the lines, and returns the last reply with its paragraphs unwrapped.
 fn last_reply(seed: u32, lines: Str) -> Text {
   var game = Game(seed), reply = ""
