@@ -145,10 +145,6 @@ pub fn after_watch(flight: Flight) -> Flight {
   later
 }
 
-pub spec fn after_watches(flight: Flight, count: Int) -> Flight {
-  if count <= 0 { flight } else { after_watch(after_watches(flight, count - 1)) }
-}
-
 // All the gas that went is counted as lost at the ceiling, or else seeped away at an even hour.
 pub spec fn is_accounted_for(before: Flight, now: Flight) -> Bool {
   lost = now.total_lost_at_ceiling - before.total_lost_at_ceiling

@@ -1,9 +1,11 @@
 // The conversation: a line comes in, and some lines go out.
+import ./calendar
 import ./command { Command, Watches }
 import ./expedition { Expedition }
-import ./flight { Ending, Order, after_order, after_watches, has_gained_nothing }
+import ./flight { Ending, Flight, Order, after_order, after_watch, has_gained_nothing }
 import ./load
 import ./logbook
+import ./lookout
 import ./map
 import ./plot
 import ./report
@@ -36,7 +38,7 @@ pub fn Game.respond(edit self, line: Str) -> Text {
       :order(:release_test_balloon) if not before.has_more_to_learn() =>
         identical(@expedition, before)
       :order(order) => @expedition.flight == after_order(before.flight, order)
-      :wait(watches) => @expedition.flight == after_watches(before.flight, watches)
+      :wait(watches) => @expedition.flight == after_wait(before.flight, watches)
       else => identical(@expedition, before)
     }
   }
@@ -62,6 +64,19 @@ pub fn Game.respond(edit self, line: Str) -> Text {
   }
 }
 
+// A wait flies all its watches, unless one ends at 16:00 with a warning that the player hasn't had.
+// A flight that has ended stays as it is.
+spec fn after_wait(start: Flight, watches: Int) -> Flight {
+  if watches <= 0 { return start }
+
+  before = after_wait(start, watches - 1)
+  is_woken = before.ending is none
+    and calendar.time_of_day(before.hour) == 16
+    and lookout.warning(before) is not none
+    and lookout.warning(start) is none
+  if is_woken { before } else { after_watch(before) }
+}
+
 fn Game.give_order(edit self, order: Order) -> Text {
   is_test = order is :release_test_balloon
   if is_test and @expedition.flight.load.test_balloons > 0 and not @expedition.has_more_to_learn() {
@@ -75,11 +90,13 @@ fn Game.give_order(edit self, order: Order) -> Text {
 }
 
 fn Game.wait(edit self, watches: Watches) -> Text {
+  start = @expedition.flight
   var news = "\n"
   for _ in 0..watches {
     @expedition.fly_watch()
     news.add(story.news(@expedition))
     if @expedition.flight.ending is some(ending) { return @closing(news, ending) }
+    if lookout.has_new_evening_warning(start, @expedition.flight) { break }
   }
 
   news + report.status(@expedition) + prompt

@@ -432,6 +432,35 @@ test "a count that's turned down takes no time, and `wait 1` is `wait`" {
   expect game.respond("wait 1") == reply_to(1, "wait")
 }
 
+test "a long wait stops before nightfall if the night's cooling would bring her down" {
+  reply = reply_to(2, "wait {each(2..=6)}")
+  expect reports_in(reply) == ["Day 1, 16:00"] and reply == reply_to(2, "wait,wait")
+  expect reply.contains("The night's cooling will bring her down in the Barley Downs at 04:00.")
+}
+
+test "a long wait stops at 16:00 for any other danger in the night" {
+  (seed, lines, evening, danger) = each(
+    (u32(14), "drop 120,wait 6,wait 6,wait 6,wait 6", "Day 4, 16:00", "She will strike"),
+    (u32(13), "drop 120,wait 6,wait 6,wait 6", "Day 3, 16:00", "She will be blown off the chart"),
+  )
+  reply = reply_to(seed, lines)
+  expect reports_in(reply) == [evening] and reply.contains(danger)
+}
+
+test "a warning that the player has had doesn't stop a long wait" {
+  expect reports_in(reply_to(2, "wait 6,wait 2")) == ["Day 2, 00:00"]
+  expect last_reply(2, "wait 6,wait 6").contains("She comes down")
+
+  // This one is given at noon, and again at 16:00.
+  expect reply_to(13, "vent 47,wait").contains("WARNING")
+  expect last_reply(13, "vent 47,wait,wait 6").contains("She comes down")
+}
+
+test "a warning of the daytime doesn't stop a long wait" {
+  expect reply_to(4, "drop 120,wait 6").contains("She will be blown off the chart at 13:00.")
+  expect last_reply(4, "drop 120,wait 2,wait 6").contains("The last of the chart slides away.")
+}
+
 // Plays the lines, and returns the last reply with its paragraphs unwrapped.
 fn last_reply(seed: u32, lines: Str) -> Text {
   var game = Game(seed), reply = ""
