@@ -461,6 +461,66 @@ test "a warning of the daytime doesn't stop a long wait" {
   expect last_reply(4, "drop 120,wait 2,wait 6").contains("The last of the chart slides away.")
 }
 
+// What a long wait should leave and print, pieced together from the replies to plain waits.
+fn plain_waits(take game: Game, count: Int) -> (Game, Text) {
+  was_warned = game.respond("look").contains("WARNING")
+  var news = "", report = ""
+  for _ in 0..count {
+    reply = game.respond("wait")
+    if game.is_over() {
+      chart = map.text(game.expedition) + "\n"
+      (log, some(rest)) = reply.cut_text(chart) else panic("there's no map")
+      return (game, log + chart + news + rest)
+    }
+
+    (told, some(rest)) = reply[1..].cut_text("== Day") else panic("there's no report")
+    news.add(told)
+    report = "== Day{rest}"
+    if report.contains("the evening watch") and report.contains("WARNING") and not was_warned {
+      break
+    }
+  }
+
+  (game, "\n" + news + report)
+}
+
+fn check_long_waits(seed: u32) {
+  for at, moment in moments_aloft(seed) {
+    count = 1 + (at + seed) % 6
+    var game = Game { expedition: moment }
+    (expected_game, expected_reply) = plain_waits(game, count)
+    expect game.respond("wait {count}") == expected_reply
+    expect game == expected_game
+  }
+}
+
+test "a long wait leaves the same game as plain waits, and tells all their news once" {
+  check_long_waits(each(usual_seeds))
+}
+
+test "a long wait is as good as plain waits in any weather" (seed: u32) { check_long_waits(seed) }
+
+test "a crew that only waits is never lost in the night without a warning by 16:00" {
+  seed = each(usual_seeds)
+  for at, moment in moments_aloft(seed) {
+    if not (8 <= calendar.time_of_day(moment.flight.hour) <= 16) { continue }
+
+    var game = Game { expedition: moment }
+    var reply = game.respond("look"), warned_at = List<Int>()
+    while not game.is_over() {
+      if reply.contains("WARNING") { warned_at.push(game.expedition.flight.hour) }
+      reply = game.respond("wait {2 + (at + seed) % 5}")
+    }
+
+    // Hours are counted from 08:00, so 16:00 is hour 8 of each day, and the next 08:00 is hour 24.
+    end = game.expedition.flight
+    evening = (end.hour - 1) / 24 * 24 + 8
+    if end.ending != :arrived and end.hour > evening {
+      expect warned_at.any(hour => hour <= evening)
+    }
+  }
+}
+
 // Plays the lines, and returns the last reply with its paragraphs unwrapped.
 fn last_reply(seed: u32, lines: Str) -> Text {
   var game = Game(seed), reply = ""
