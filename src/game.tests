@@ -324,6 +324,13 @@ test "help explains plot, p and the x, and the prompt lists plot after wait" {
   expect reply_to(1, "") == "Your orders? (drop, vent, test, wait, plot, map, load, log, help)\n"
 }
 
+test "help explains the count of a wait, and when it ends early" {
+  said = reply_to(1, "help").words().list().join(" ")
+  expect said.contains("wait 3 fly three watches, or any number from 1 to 6")
+  expect said.contains("or at 16:00 if there's a warning that you haven't had.")
+  expect said.contains("A wait in a plan takes no count.")
+}
+
 test "the news begins with all the gas that went in the watch, beyond what seeped away" {
   for moment in moments_aloft(each(usual_seeds)) {
     var game = Game { expedition: moment }

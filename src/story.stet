@@ -27,6 +27,7 @@ pub const help = """
   vent 10       let out 10 m3 of gas; each sinks her about 20 m
   test          release a test balloon, to learn the winds above you
   wait          fly the watch, which is four hours
+  wait 3        fly three watches, or any number from 1 to 6
   plot          try a plan on paper, as in plot drop 10, wait, vent 5
   look, load    show where you are, or all that she carries
   map, log      show the chart and its mountains, or read the log
@@ -38,9 +39,13 @@ pub const help = """
   east. Reach the Amber Coast without touching the ground. The letters d, v, t,
   w, p, l and m are short for drop, vent, test, wait, plot, look and map.
 
+  A long wait gives all the news, and just the last report. It ends early if
+  the flight does, or at 16:00 if there's a warning that you haven't had.
+
   A plot spends nothing. Its plan is any drops, vents and waits, with commas
   between, and after those she goes on waiting. An x on its chart is her place
   after each hour. It stops at a wind that you don't know, or when they turn.
+  A wait in a plan takes no count.
 
   Her ceiling is 4,900 m, or 3,500 m without the furs. Gas is lost there, since
   Bram must vent whatever would lift her higher. Test balloons aren't ballast:
