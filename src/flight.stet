@@ -116,6 +116,7 @@ pub fn Flight.fix(self) -> Fix { Fix { hour: @hour, position: @position, height:
 pub fn Flight.fly_watch(edit self) -> List<Fix> {
   claim self == after_hour(after_hour(after_hour(after_hour(old self))))
   claim if old @ending is not none { self == old self }
+  claim if old @ending is none { old @hour < @hour <= old @hour + 4 }
   claim if @ending is none {
     @hour == old @hour + 4 and @height > @position.terrain().height
   }

@@ -1,5 +1,7 @@
 // The conversation: a line comes in, and some lines go out.
-import ./calendar
+part waiting
+
+import ./calendar { time_of_day }
 import ./command { Command, Watches }
 import ./expedition { Expedition }
 import ./flight { Ending, Flight, Order, after_order, after_watch, has_gained_nothing }
@@ -64,19 +66,6 @@ pub fn Game.respond(edit self, line: Str) -> Text {
   }
 }
 
-// A wait flies all its watches, unless one ends at 16:00 with a warning that the player hasn't had.
-// A flight that has ended stays as it is.
-spec fn after_wait(start: Flight, watches: Int) -> Flight {
-  if watches <= 0 { return start }
-
-  before = after_wait(start, watches - 1)
-  is_woken = before.ending is none
-    and calendar.time_of_day(before.hour) == 16
-    and lookout.warning(before) is not none
-    and lookout.warning(start) is none
-  if is_woken { before } else { after_watch(before) }
-}
-
 fn Game.give_order(edit self, order: Order) -> Text {
   is_test = order is :release_test_balloon
   if is_test and @expedition.flight.load.test_balloons > 0 and not @expedition.has_more_to_learn() {
@@ -90,10 +79,35 @@ fn Game.give_order(edit self, order: Order) -> Text {
 }
 
 fn Game.wait(edit self, watches: Watches) -> Text {
+  require @expedition.flight.ending is none
+  claim @has_quit == old @has_quit
+  claim @expedition.flight == after_wait(old @expedition.flight, watches)
+
+  // The log, the track and all that the crew knows are as if each watch had been flown by itself.
+  claim identical(
+    @expedition,
+    after_plain_waits(old @expedition, @expedition.log.size - old @expedition.log.size),
+  )
+
+  // Whoever waits with no warning is never lost after 16:00 and by 08:00, however long the wait.
+  claim if lookout.warning(old @expedition.flight) returns told and told is none {
+    not is_lost_overnight(@expedition.flight)
+  }
+
   start = @expedition.flight
   var news = "\n"
-  for _ in 0..watches {
+  for flown in 0..watches {
+    invariant @expedition.flight == after_wait(start, flown)
+    invariant not is_cut_short(start, @expedition.flight)
+    invariant @expedition.log.size == old @expedition.log.size + flown
+    invariant identical(@expedition, after_plain_waits(old @expedition, flown))
+    invariant if lookout.warning(start) returns told and told is none {
+      is_safe_until_morning(@expedition.flight)
+    }
+
+    proof no_loss_in_a_safe_night(@expedition.flight)
     @expedition.fly_watch()
+    proof the_rest_is_not_flown(start, flown + 1, watches)
     news.add(story.news(@expedition))
     if @expedition.flight.ending is some(ending) { return @closing(news, ending) }
     if lookout.has_new_evening_warning(start, @expedition.flight) { break }
