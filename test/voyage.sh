@@ -30,3 +30,11 @@ expect_text 'The plot stops at 08:00: the winds are turning.'
 expect_text 'A plan is drop, vent and wait'
 { repeated 'plot '; echo wait; } | "$PROGRAM" --seed 1 > out
 expect_text 'A plan is drop, vent and wait'
+
+# Long waits make a crossing, stop for the evening's warning, and take no count of a million digits.
+echo 'test,drop 100,wait 3,drop 55,wait 6,drop 62,wait 6,wait 6' | tr , '\n' | "$PROGRAM" --seed 141 > out
+expect_text 'Orrowen is crossed!'
+echo 'wait 6' | "$PROGRAM" --seed 2 > out
+expect_text "WARNING: The night's cooling will bring her down"
+{ printf 'wait '; repeated 1; echo; } | "$PROGRAM" --seed 1 > out
+expect_text 'Wait how long?'
