@@ -24,7 +24,7 @@ pub type Expedition {
   known_layers: Set<Layer> = Set(),  // Those that were seen or felt in this spell of weather.
 }
   claim every method { has_gained_nothing(@flight, old @flight) }
-  // The crew is asked for orders at the start of each watch, so 16:00 is never flown past.
+  // Watches keep to the clock, so one always ends at 16:00, when the evening warning is due.
   claim if @flight.ending is none { @flight.hour % 4 == 0 }
   // The log accounts for all the gas, from each entry to the next and from the last until now.
   claim every at in 1..@log.size { accounts_for_gas(@log[at - 1], @log[at]) }
