@@ -463,9 +463,32 @@ test "a warning that the player has had doesn't stop a long wait" {
   expect last_reply(13, "vent 47,wait,wait 6").contains("She comes down")
 }
 
-test "a warning of the daytime doesn't stop a long wait" {
-  expect reply_to(4, "drop 120,wait 6").contains("She will be blown off the chart at 13:00.")
-  expect last_reply(4, "drop 120,wait 2,wait 6").contains("The last of the chart slides away.")
+test "a long wait stops for a warning of the daytime, and the next one flies on" {
+  reply = reply_to(4, "drop 120,wait 2,wait 6")
+  expect reports_in(reply) == ["Day 2, 08:00"] and reply.contains("Height 3,020 m")
+  expect reply.contains("WARNING: She will be blown off the chart at 13:00.")
+  expect reply == reply_to(4, "drop 120,wait 2,wait 4") and reply == reply_to(4, "drop 120,wait 6")
+
+  end = last_reply(4, "drop 120,wait 2,wait 6,wait 6")
+  expect end.contains(" 2 13:00 ") and end.contains("The last of the chart slides away.")
+  expect end.ends_with("SCORE 42")
+}
+
+test "a long wait stops at 04:00 for mountains that she would strike in the morning" {
+  reply = reply_to(114, "drop 30,wait 6,wait 6,wait 6,wait 6,drop 42,wait 6")
+  expect reports_in(reply) == ["Day 5, 04:00"] and reply.contains("Height 1,006 m")
+
+  said = reply.words().list().join(" ")
+  expect said.contains("She will strike the Sawtooth Range at 09:00. Dropping 76 kg of sand")
+}
+
+test "a long wait stops at noon, while there's still time to clear the peaks" {
+  earlier = "drop 105,wait 6,wait 6,wait 6,wait 6"
+  reply = reply_to(91, "{earlier},wait 6")
+  expect reports_in(reply) == ["Day 5, 12:00"] and reply == reply_to(91, "{earlier},wait")
+
+  said = reply.words().list().join(" ")
+  expect said.contains("She will strike the White Teeth at 17:00. Dropping 35 kg of sand")
 }
 
 // What a long wait should leave and print, pieced together from the replies to plain waits.
