@@ -1,7 +1,6 @@
 // The conversation: a line comes in, and some lines go out.
 part waiting
 
-import ./calendar { time_of_day }
 import ./command { Command, Watches }
 import ./expedition { Expedition }
 import ./flight { Ending, Flight, Order, after_order, after_watch, has_gained_nothing }
@@ -89,9 +88,9 @@ fn Game.wait(edit self, watches: Watches) -> Text {
     after_plain_waits(old @expedition, @expedition.log.size - old @expedition.log.size),
   )
 
-  // Whoever waits with no warning is never lost after 16:00 and by 08:00, however long the wait.
+  // Whoever waits with no warning is never lost, however long the wait.
   claim if lookout.warning(old @expedition.flight) returns told and told is none {
-    not is_lost_overnight(@expedition.flight)
+    @expedition.flight.ending is none or @expedition.flight.ending == :arrived
   }
 
   start = @expedition.flight
@@ -101,11 +100,7 @@ fn Game.wait(edit self, watches: Watches) -> Text {
     invariant not is_cut_short(start, @expedition.flight)
     invariant @expedition.log.size == old @expedition.log.size + flown
     invariant identical(@expedition, after_plain_waits(old @expedition, flown))
-    invariant if lookout.warning(start) returns told and told is none {
-      is_safe_until_morning(@expedition.flight)
-    }
 
-    proof no_loss_in_a_safe_night(@expedition.flight)
     @expedition.fly_watch()
     proof the_rest_is_not_flown(start, flown + 1, watches)
     news.add(story.news(@expedition))

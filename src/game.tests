@@ -1,5 +1,6 @@
 import ./load { Item }
 import ./rambles { moments_aloft, usual_seeds }
+import ./calendar
 
 type Amount = Int where 1 <= it <= 120
 type Step = drop(Amount) | jettison(Item) | vent(Amount) | release | wait | wait_again | say(Text)
@@ -506,9 +507,7 @@ fn plain_waits(take game: Game, count: Int) -> (Game, Text) {
     (told, some(rest)) = reply[1..].cut_text("== Day") else panic("there's no report")
     news.add(told)
     report = "== Day{rest}"
-    if report.contains("the evening watch") and report.contains("WARNING") and not was_warned {
-      break
-    }
+    if report.contains("WARNING") and not was_warned { break }
   }
 
   (game, "\n" + news + report)
@@ -548,6 +547,19 @@ test "a crew that only waits is never lost in the night without a warning by 16:
     if end.ending != :arrived and end.hour > evening {
       expect warned_at.any(hour => hour <= evening)
     }
+  }
+}
+
+test "a crew that waits with no warning is never lost before it's given one" {
+  seed = each(usual_seeds)
+  for at, moment in moments_aloft(seed) {
+    var game = Game { expedition: moment }
+    var reply = game.respond("look")
+    while not game.is_over() and not reply.contains("WARNING") {
+      reply = game.respond("wait {2 + (at + seed) % 5}")
+    }
+
+    expect game.expedition.flight.ending is none | some(:arrived)
   }
 }
 
