@@ -1,10 +1,7 @@
 # Notes
 
 ## Open questions about the spec
-- Should a long `wait` stop for the evening's warning? The ticket for `wait 3` cuts it short only if the
-  flight ends, but then `wait 6` at 08:00 could fly into the night and come down with no warning,
-  against rule 4 and SPEC.md. The rule is kept: see "A `wait` stops early" below. Any new warning at
-  16:00 stops it, and not just one of the cooling, since rule 4 says that silence means a safe night.
+None.
 
 ## Rules that must always hold
 1. Gas that I vent and weight that I drop never come back.
@@ -26,6 +23,8 @@
 13. After a `wait` with a count, the flight, the log, the map, the winds that I know and the score are
     just as if I'd typed `wait` once for each watch that was flown.
 14. No news is lost, and none is told twice.
+15. A wait that begins with no warning never loses her, and warns me at the same watch as plain waits
+    would.
 
 ## Other rules
 - Orders take no time, and any number can be given in a watch.
@@ -36,8 +35,7 @@
   anything else after it, no time passes. The word "the" is ignored there, as in every order.
 - A `wait` replies with each watch's news in turn, and then the last watch's report, or has all that
   news in the closing pages. The log has a row for every watch.
-- A `wait` stops early if the flight ends, or at 16:00 if the navigator then has a warning and had none
-  when it was typed. The rest of its count is forgotten. A warning at any other hour doesn't stop it.
+- A `wait` that stops early forgets the rest of its count.
 - A warning names the least sand that would lift it, except for one about the chart's edge. It says
   until what hour that keeps her safe, since the danger may only be put off.
 - The table's order for a layer puts her in it, unless she first drifts onto higher ground, off the

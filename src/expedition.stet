@@ -79,6 +79,7 @@ pub fn Expedition.obey(edit self, order: Order) {
 pub fn Expedition.fly_watch(edit self) {
   // The watch that's really flown is the one that the warnings reckon with.
   claim @flight == after_watch(old @flight)
+  claim @log.size == old @log.size + 1
 
   var later = copy @flight
   found_before = @discoveries.size

@@ -93,19 +93,23 @@ fn Game.wait(edit self, watches: Watches) -> Text {
     @expedition.flight.ending is none or @expedition.flight.ending == :arrived
   }
 
-  start = @expedition.flight
+  spec start = @expedition.flight
+  was_warned = lookout.warning(@expedition.flight) is not none
   var news = "\n"
   for flown in 0..watches {
     invariant @expedition.flight == after_wait(start, flown)
     invariant not is_cut_short(start, @expedition.flight)
     invariant @expedition.log.size == old @expedition.log.size + flown
     invariant identical(@expedition, after_plain_waits(old @expedition, flown))
+    invariant was_warned or lookout.warning(@expedition.flight) returns _
 
     @expedition.fly_watch()
+    prove @expedition.log.size == old @expedition.log.size + flown + 1
+    prove identical(@expedition, after_plain_waits(old @expedition, flown + 1))
     proof the_rest_is_not_flown(start, flown + 1, watches)
     news.add(story.news(@expedition))
     if @expedition.flight.ending is some(ending) { return @closing(news, ending) }
-    if lookout.has_new_evening_warning(start, @expedition.flight) { break }
+    if not was_warned and lookout.warning(@expedition.flight) is not none { break }
   }
 
   news + report.status(@expedition) + prompt

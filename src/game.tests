@@ -328,7 +328,7 @@ test "help explains plot, p and the x, and the prompt lists plot after wait" {
 test "help explains the count of a wait, and when it ends early" {
   said = reply_to(1, "help").words().list().join(" ")
   expect said.contains("wait 3 fly three watches, or any number from 1 to 6")
-  expect said.contains("or at 16:00 if there's a warning that you haven't had.")
+  expect said.contains("If it began with no warning, it stops as soon as there's one.")
   expect said.contains("A wait in a plan takes no count.")
 }
 

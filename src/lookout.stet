@@ -66,12 +66,6 @@ pub fn down_at(flight: Flight) -> Hour? {
   if warned.cause is :edge_of_chart { none } else { warned.hour }
 }
 
-// Whether a crew that last heard from the navigator at `start` has to be woken now. It's the last
-// chance to warn it before nightfall.
-pub fn has_new_evening_warning(start: Flight, now: Flight) -> Bool {
-  time_of_day(now.hour) == evening_watch and warning(now) is not none and warning(start) is none
-}
-
 fn cause_of(now: Flight, end: Flight) -> Cause {
   if end.ending == :blown_away { return :edge_of_chart }
 

@@ -40,7 +40,7 @@ pub const help = """
   w, p, l and m are short for drop, vent, test, wait, plot, look and map.
 
   A long wait gives all the news, and just the last report. It ends early if
-  the flight does, or at 16:00 if there's a warning that you haven't had.
+  the flight does. If it began with no warning, it stops as soon as there's one.
 
   A plot spends nothing. Its plan is any drops, vents and waits, with commas
   between, and after those she goes on waiting. An x on its chart is her place

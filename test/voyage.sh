@@ -31,10 +31,12 @@ expect_text 'A plan is drop, vent and wait'
 { repeated 'plot '; echo wait; } | "$PROGRAM" --seed 1 > out
 expect_text 'A plan is drop, vent and wait'
 
-# Long waits make a crossing, stop for the evening's warning, and take no count of a million digits.
+# Long waits make a crossing, stop for a new warning, and take no count of a million digits.
 echo 'test,drop 100,wait 3,drop 55,wait 6,drop 62,wait 6,wait 6' | tr , '\n' | "$PROGRAM" --seed 141 > out
 expect_text 'Orrowen is crossed!'
 echo 'wait 6' | "$PROGRAM" --seed 2 > out
 expect_text "WARNING: The night's cooling will bring her down"
+printf 'drop 120\nwait 2\nwait 6\n' | "$PROGRAM" --seed 4 > out
+expect_text 'WARNING: She will be blown off the chart at 13:00.'
 { printf 'wait '; repeated 1; echo; } | "$PROGRAM" --seed 1 > out
 expect_text 'Wait how long?'
