@@ -207,6 +207,42 @@ test "a table whose orders are all safe says nothing of coming down" {
   expect not shown.contains("DOWN")
 }
 
+const off_line = "OFF: with that order and no other, she would leave the chart at that hour."
+
+// What each row says in its last column, from the top down.
+fn orders_in(reply: Str) -> List<Str> {
+  from_top_row(reply)[..5].map(row => row.split_text("  ").last() else panic("a row has columns"))
+}
+
+test "the table marks a drop that would take her off the chart, before the sand is gone" {
+  expect reply_to(13, "wait,wait,drop 27").contains("blown off the chart at 21:00.")
+
+  shown = reply_to(13, "wait,wait")
+  expect not shown.contains("WARNING") and not shown.contains("DOWN")
+  expect row_at(shown, 1000).ends_with("  drop 27 OFF at 21:00") and shown.count(" OFF at ") == 1
+  expect from_top_row(shown)[5] == off_line
+}
+
+test "a wind that isn't known can earn an OFF mark, whose line follows the DOWN line" {
+  shown = reply_to(5, "wait,wait")
+  expect orders_in(shown) == [
+    "drop 199 (takes two watches)",
+    "drop 127",
+    "drop 77 OFF at 07:00",
+    "drop 27 OFF at 21:00",
+    "just wait DOWN at 04:00",
+  ]
+  expect unknown_layers(shown) == [4000, 3000, 2000]
+  expect from_top_row(shown)[5..7] == [down_line, off_line]
+}
+
+test "the OFF line comes before the news that the winds are turning" {
+  shown = reply_to(4, "drop 120,wait 2,wait 6")
+  expect row_at(shown, 3000).ends_with("  drop 2 OFF at 13:00") and shown.count(" OFF at ") == 1
+  expect not shown.contains("DOWN") and from_top_row(shown)[5] == off_line
+  expect from_top_row(shown)[6].starts_with("The glass is moving")
+}
+
 // What to type for a row's order, if it gives one. To just wait takes no order, so there `look`
 // shows the warning that she's left with.
 fn line_for(row: Str) -> Text? {
