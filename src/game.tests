@@ -255,12 +255,12 @@ fn line_for(row: Str) -> Text? {
   }
 }
 
-// The hour at which a reply warns that she'll come down or strike the ground.
-fn warned_hour(reply: Str) -> Text? {
+// The mark that would foretell a reply's warning.
+fn mark_for_warning(reply: Str) -> Text? {
   said = reply.words().list().join(" ")
   (danger, rest) = (try said.cut_text("WARNING: ").1).cut_text(" at ")
-  if danger.contains("off the chart") { return none }
-  (rest else panic("no hour is named")).first_bytes(5)
+  hour = (rest else panic("no hour is named")).first_bytes(5)
+  if danger.contains("off the chart") { "OFF at {hour}" } else { "DOWN at {hour}" }
 }
 
 // This goes by the printed words alone: it types each row's order, and reads the reply.
@@ -269,16 +269,19 @@ fn check_marks(seed: u32) {
     shown = from_top_row(report.status(moment))
     for row in shown[..5] {
       var game = Game { expedition: moment }
-      warned = if line_for(row) is some(line) { warned_hour(game.respond(line)) } else { none }
-      expect row.cut_text(" DOWN at ").1 == warned
+      mark = if line_for(row) is some(line) { mark_for_warning(game.respond(line)) } else { none }
+      expect row.count("DOWN") + row.count("OFF") == if mark is none { 0 } else { 1 }
+      if mark is some(words) { expect row.ends_with(" {words}") }
     }
 
-    is_marked = shown[..5].any(row => row.contains("DOWN"))
-    expect shown.find(down_line) == if is_marked { some(5) } else { none }
+    legend =
+      [down_line, off_line].filter(line => shown[..5].any(row => row.contains(line.cut(':').0)))
+    expect shown[5..5 + legend.size] == legend
+    expect shown.count(line => line.contains("with that order")) == legend.size
   }
 }
 
-test "a row is marked just when its order would bring a warning of the ground, at that hour" {
+test "a row is marked just when its order would bring a warning, of that kind and at that hour" {
   check_marks(each(usual_seeds))
 }
 

@@ -159,20 +159,19 @@ fn after_giving(now: Flight, way: Way) -> Flight? {
 
 // The hour at which the navigator would say that she'll meet the ground, were this order given.
 fn down_at(now: Flight, way: Way) -> Hour? {
-  // There's a mark just when the order leaves a warning of the ground, and it has that hour.
+  // There's a mark just when the order leaves a warning, and it has that hour.
   claim if after_giving(now, way) returns given {
-    if given is some(ordered)
-        and lookout.warning(ordered) is some(told)
-        and told.cause is :cooling | :high_ground | :too_heavy {
+    if given is some(ordered) and lookout.warning(ordered) is some(told) {
       result == told.hour
     } else {
       result is none
     }
   }
 
-  // No order brings her down on the way to its layer without a mark that names the hour.
+  // No order loses her on the way to its layer without a mark that names the hour.
   claim every layer: Layer {
-    if after_following(now, layer, way) returns some(end) and end.ending == :grounded {
+    if after_following(now, layer, way) returns some(end)
+        and end.ending is some(:grounded | :blown_away) {
       result == end.hour
     }
   }

@@ -98,7 +98,11 @@ fn check_advice(seed: u32) {
           expect end.position.terrain().height > now.position.terrain().height
           expect row.contains("more than the sand") or row.ends_with(clock_text(end.hour))
         }
-        some(:arrived | :blown_away) => {}
+        some(:blown_away) => {
+          expect row.contains("more than the sand")
+            or row.ends_with(" OFF at {clock_text(end.hour)}")
+        }
+        some(:arrived) => {}
       }
     }
   }
