@@ -11,8 +11,8 @@ None.
    sleep until morning.
 5. An order spends just what I asked for, and one that's refused spends nothing.
 6. The crossing can be made by steering well, and is seldom made by luck.
-7. An order in the table is marked DOWN just when giving it would leave me with a warning that she'll
-   meet the ground, and at that same hour.
+7. An order in the table is marked DOWN or OFF just when giving it would leave me with that warning,
+   of the ground or of the chart's edge, and at that same hour.
 8. The table never says "more than the sand" when the sand would do over the ground below her.
 9. The log accounts for all the gas: from one row to the next, it falls by exactly what I vented, what
    was lost at the ceiling and what seeped away.
@@ -46,8 +46,9 @@ None.
 - The table aims 200 m inside a layer and above the ground, so over the hills it rules out the lowest
   layer. Only where that aim takes more than the sand does it name the least sand, or none, that gets
   her in at all, as "only just".
-- A row is marked DOWN even if its wind is `?`, which stays hidden, and its order can still be given.
-  A warning about the chart's edge gives no mark. A row with no order, such as `lose N kg`, has none.
+- A row is marked DOWN or OFF even if its wind is `?`, which stays hidden, and its order can still be
+  given. A row with no order, such as `lose N kg`, has no mark. Below the rows, a line explains each
+  kind of mark that's shown, DOWN first.
 - She climbs or sinks at most 600 m an hour. In each hour she changes height first, and then drifts.
 - A cubic metre of gas seeps away every two hours.
 - The crew vents whatever gas would take them above 4,900 m, or above 3,500 m without the furs.

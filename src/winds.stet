@@ -26,6 +26,14 @@ pub type Way =
   | too_cold
   | out_of_reach
 
+// What a row's order may be marked with. The lines that explain them are printed in this order.
+table Danger | word: Str | fate: Str {
+  down       | "DOWN"    | "meet the ground"
+  off        | "OFF"     | "leave the chart"
+}
+
+data Mark { danger: Danger, hour: Hour }
+
 // A distant layer is more than one watch's climb or fall away.
 fn watches_to(now: Flight, layer: Layer) -> Size {
   above = layer.floor() + margin - now.height
@@ -34,7 +42,7 @@ fn watches_to(now: Flight, layer: Layer) -> Size {
 }
 
 // An order that would have her in the layer when she's had time to get there. It allows for the
-// ground that she's over now. What she would drift onto is left to `down_at`.
+// ground that she's over now. What she would drift onto is left to `mark_for`.
 pub fn way_to(now: Flight, layer: Layer) -> Way {
   claim if result is :vent(volume) { volume <= now.gas }
 
@@ -157,38 +165,46 @@ fn after_giving(now: Flight, way: Way) -> Flight? {
   }
 }
 
-// The hour at which the navigator would say that she'll meet the ground, were this order given.
-fn down_at(now: Flight, way: Way) -> Hour? {
-  // There's a mark just when the order leaves a warning, and it has that hour.
+// What the navigator would warn of, were this order given.
+fn mark_for(now: Flight, way: Way) -> Mark? {
+  // There's a mark just when the order leaves a warning, and it has that danger and that hour.
   claim if after_giving(now, way) returns given {
     if given is some(ordered) and lookout.warning(ordered) is some(told) {
-      result == told.hour
+      result is some(mark)
+        and mark.hour == told.hour
+        and (mark.danger is :off) == (told.cause is :edge_of_chart)
     } else {
       result is none
     }
   }
 
-  // No order loses her on the way to its layer without a mark that names the hour.
+  // No order loses her on the way to its layer without a mark that says how and when.
   claim every layer: Layer {
-    if after_following(now, layer, way) returns some(end)
-        and end.ending is some(:grounded | :blown_away) {
-      result == end.hour
+    if after_following(now, layer, way) returns some(end) {
+      (if end.ending == :grounded { result == Mark { danger: :down, hour: end.hour } })
+        and if end.ending == :blown_away { result == Mark { danger: :off, hour: end.hour } }
     }
   }
 
-  lookout.down_at(try after_giving(now, way))
+  warned = try lookout.warning(try after_giving(now, way))
+  danger: Danger = match warned.cause {
+    :cooling | :high_ground | :too_heavy => :down
+    :edge_of_chart => :off
+  }
+
+  Mark { danger, hour: warned.hour }
 }
 
 pub fn chart(expedition: Expedition) -> Text {
   now = expedition.flight
   var rows: List<List<Text>> = [["", "layer (m)", "wind blows to", "to end the watch there"]]
-  var is_any_marked = false
+  var marked = List<Danger>()
   for _, layer in reverse Layer.all {
     way = way_to(now, layer)
     var advice = describe_way(now, layer, way)
-    if down_at(now, way) is some(hour) {
-      advice.add(" DOWN at {clock_text(hour)}")
-      is_any_marked = true
+    if mark_for(now, way) is some(mark) {
+      advice.add(" {mark.danger.word} at {clock_text(mark.hour)}")
+      marked.push(mark.danger)
     }
 
     rows.push([
@@ -200,8 +216,9 @@ pub fn chart(expedition: Expedition) -> Text {
   }
 
   var text = unicode.format_table(rows, [:left, :right])
-  if is_any_marked {
-    text.add("DOWN: with that order and no other, she would meet the ground at that hour.\n")
+  for danger in Danger.all {
+    if not marked.has(danger) { continue }
+    text.add("{danger.word}: with that order and no other, she would {danger.fate} at that hour.\n")
   }
 
   if weather.is_turning(now.hour) {
