@@ -67,6 +67,19 @@ test "the DOWN line reckons with a wind that isn't known" {
   ]
 }
 
+test "a plot that stops warns of the chart's edge, even in a wind that isn't known" {
+  expect reply(13, "wait,wait", "plot drop 60").last_items(2) == [
+    "The plot stops at 17:00: the wind at 2,000-2,999 m isn't known.",
+    "With no more orders, she would be OFF the chart at 03:00.",
+  ]
+}
+
+test "a plot that ends off the chart, or stops with no warning, has no OFF line" {
+  expect reply(13, "wait,wait", "plot drop 27").last()
+    == "She would be blown off the chart at 21:00."
+  expect reply(13, "wait,wait", "plot").last() == "The plot stops at 08:00: the winds are turning."
+}
+
 // The chart's rows, without the border above and below.
 fn chart_of(lines: [Text]) -> [Text] { lines[1..16] }
 
