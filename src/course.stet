@@ -93,12 +93,12 @@ pub fn reckon(expedition: Expedition, plan: [Step]) -> Course {
     would_be_refused(start, plan, step) == (result.stop is some(:refused(named)) and named == step)
   }
 
-  // It stops for a doubt only where the real flight would meet one. The DOWN hour is the one that
-  // she would be warned of at the start of that watch.
+  // It stops for a doubt only where the real flight would meet one. It tells of whatever she would
+  // be warned of at the start of that watch.
   claim if result.stop is some(:in_doubt(doubt, down_at)) {
     is_during_watch(result.flight, after_typing(start, plan, result.steps_tried - 1))
       and doubt_about(result.flight, expedition) == doubt
-      and down_at == lookout.down_at(after_typing(start, plan, result.steps_tried - 1))
+      and down_at == lookout.warning(after_typing(start, plan, result.steps_tried - 1))?.hour
   }
 
   var course = Course { flight: expedition.flight }
@@ -117,7 +117,7 @@ pub fn reckon(expedition: Expedition, plan: [Step]) -> Course {
     invariant if course.stop is some(:in_doubt(doubt, down_at)) {
       is_during_watch(course.flight, after_typing(start, plan, course.steps_tried - 1))
         and doubt_about(course.flight, expedition) == doubt
-        and down_at == lookout.down_at(after_typing(start, plan, course.steps_tried - 1))
+        and down_at == lookout.warning(after_typing(start, plan, course.steps_tried - 1))?.hour
     }
 
     course = after_step(course, plan.get(course.steps_tried) else :wait, expedition)
@@ -150,7 +150,7 @@ fn Course.fly_watch(edit self, expedition: Expedition) {
   claim if @stop is some(:in_doubt(doubt, down_at)) {
     is_during_watch(@flight, old @flight)
       and doubt_about(@flight, expedition) == doubt
-      and down_at == lookout.down_at(old @flight)
+      and down_at == lookout.warning(old @flight)?.hour
   }
 
   ordered = @flight

@@ -207,10 +207,9 @@ fn true_stop(now: Flight, reason: Str, ordered: Expedition) -> Text {
   stop = "The plot stops at {time_of(now)}: {reason}.\n"
   said = report.outlook(ordered.flight).words().list().join(" ")
   warning = said.cut_text("WARNING: ").1 else return stop
-  if warning.contains("off the chart") { return stop }
-
+  fate = if warning.contains("off the chart") { "OFF the chart" } else { "DOWN" }
   hour = (warning.cut_text(" at ").1 else panic("no hour is named")).first_bytes(5)
-  "{stop}With no more orders, she would be DOWN at {hour}.\n"
+  "{stop}With no more orders, she would be {fate} at {hour}.\n"
 }
 
 fn true_ending(end: Flight) -> Text {
@@ -302,8 +301,10 @@ test "what's plotted comes true, in every kind of reply" {
     "the coast",
     "the ground",
     "off the chart",
-    "turning.\nWith no more",
-    "known.\nWith no more",
+    "turning.\nWith no more orders, she would be DOWN",
+    "turning.\nWith no more orders, she would be OFF",
+    "known.\nWith no more orders, she would be DOWN",
+    "known.\nWith no more orders, she would be OFF",
   ]
   for kind in kinds { expect replies.any(shown => shown.contains(kind)) }
   expect replies.any(shown => shown.count("A wonder") > 1)
