@@ -19,7 +19,7 @@ None.
 10. What's plotted comes true. If I type the plan's steps and go on waiting, each place, figure,
     sighting and ending is as plotted.
 11. Plotting changes nothing: the game goes on just as if I hadn't asked.
-12. Apart from its DOWN line, a plot would read the same whatever the unmeasured winds were.
+12. Apart from its DOWN or OFF line, a plot would read the same whatever the unmeasured winds were.
 13. After a `wait` with a count, the flight, the log, the map, the winds that I know and the score are
     just as if I'd typed `wait` once for each watch that was flown.
 14. No news is lost, and none is told twice.
@@ -77,8 +77,9 @@ None.
   now. An `x` may hide her track, but never `@`, `P`, `?` or `*`.
 - A plot tells of each unseen wonder in range, without naming it: the first hour at which it would be
   seen, or else the first at which it's near in the dark.
-- A plot that stops has a DOWN line just when the navigator would warn of the ground at the start of
-  the unfinished watch, after its orders. The hour may lie beyond that watch. Later steps don't count.
+- A plot that stops has a DOWN or OFF line just when the navigator would warn of the ground or the
+  chart's edge at the start of the unfinished watch, after its orders. The hour may lie beyond that
+  watch. Later steps don't count.
 - The score is 1 for each 10 km east and 50 for each wonder. A crossing adds 300, 25 for each
   belonging kept, and 200 for landing within 100 km of Port Aurel. Quitting gives no score.
 - No printed line is wider than 80 characters.

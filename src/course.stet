@@ -4,7 +4,7 @@ part unmeasured
 import ./calendar { Hour, watch_hours }
 import ./expedition { Expedition }
 import ./flight { Flight, Order, after_hour, after_order, after_watch }
-import ./lookout
+import ./lookout { Warning }
 import ./trim { Trim }
 import ./weather { Layer, is_turning, layer_at }
 
@@ -14,7 +14,7 @@ pub type Step = order(Order) | wait
 pub type Doubt = winds_turning | unknown_wind(Layer)
 
 // What cuts a course short while she's still flying. Steps are counted from 1.
-pub type Stop = in_doubt(Doubt, down_at: Hour?) | refused(step: Size)
+pub type Stop = in_doubt(Doubt, Warning?) | refused(step: Size)
 
 pub data Course {
   flight: Flight,
@@ -95,10 +95,10 @@ pub fn reckon(expedition: Expedition, plan: [Step]) -> Course {
 
   // It stops for a doubt only where the real flight would meet one. It tells of whatever she would
   // be warned of at the start of that watch.
-  claim if result.stop is some(:in_doubt(doubt, down_at)) {
+  claim if result.stop is some(:in_doubt(doubt, warning)) {
     is_during_watch(result.flight, after_typing(start, plan, result.steps_tried - 1))
       and doubt_about(result.flight, expedition) == doubt
-      and down_at == lookout.warning(after_typing(start, plan, result.steps_tried - 1))?.hour
+      and warning == lookout.warning(after_typing(start, plan, result.steps_tried - 1))
   }
 
   var course = Course { flight: expedition.flight }
@@ -114,10 +114,10 @@ pub fn reckon(expedition: Expedition, plan: [Step]) -> Course {
         == (course.stop is some(:refused(named)) and named == step)
     }
 
-    invariant if course.stop is some(:in_doubt(doubt, down_at)) {
+    invariant if course.stop is some(:in_doubt(doubt, warning)) {
       is_during_watch(course.flight, after_typing(start, plan, course.steps_tried - 1))
         and doubt_about(course.flight, expedition) == doubt
-        and down_at == lookout.warning(after_typing(start, plan, course.steps_tried - 1))?.hour
+        and warning == lookout.warning(after_typing(start, plan, course.steps_tried - 1))
     }
 
     course = after_step(course, plan.get(course.steps_tried) else :wait, expedition)
@@ -147,10 +147,10 @@ fn Course.fly_watch(edit self, expedition: Expedition) {
   claim @hours.is_prefix_of(flown)
   claim if @stop is none { @hours == flown and @flight == after_hours(old @flight, 4) }
   claim @stop is not some(:refused(_))
-  claim if @stop is some(:in_doubt(doubt, down_at)) {
+  claim if @stop is some(:in_doubt(doubt, warning)) {
     is_during_watch(@flight, old @flight)
       and doubt_about(@flight, expedition) == doubt
-      and down_at == lookout.warning(old @flight)?.hour
+      and warning == lookout.warning(old @flight)
   }
 
   ordered = @flight
@@ -161,7 +161,7 @@ fn Course.fly_watch(edit self, expedition: Expedition) {
     if @flight.ending is not none { return }
     if doubt_about(@flight, expedition) is some(doubt) {
       // The navigator only speaks between watches, so the warning is from the start of this one.
-      @stop = :in_doubt(doubt, lookout.down_at(ordered))
+      @stop = :in_doubt(doubt, lookout.warning(ordered))
       return
     }
 

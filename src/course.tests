@@ -38,6 +38,7 @@ test "an order is refused by the stores that she would have by then" {
 test "the orders of the watch that can't be finished are tried, and no later ones" {
   day = [sand(30)] + waits(6)
   expect reckon(after_test(1), day + [sand(271)]).stop == :refused(8)
-  expect reckon(after_test(1), day + [:order(:vent(100))]).stop == :in_doubt(:winds_turning, 26)
+  expect reckon(after_test(1), day + [:order(:vent(100))]).stop
+    == :in_doubt(:winds_turning, Warning { cause: :too_heavy, hour: 26, terrain: :downs })
   expect reckon(after_test(1), day + [:wait, sand(271)]).stop == :in_doubt(:winds_turning, none)
 }

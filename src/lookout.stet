@@ -60,12 +60,6 @@ pub fn warning(flight: Flight) -> Warning? {
   Warning { cause: cause_of(flight, end), hour: end.hour, terrain: end.position.terrain() }
 }
 
-// The hour at which she'll meet the ground, if that's what the warning is about.
-pub fn down_at(flight: Flight) -> Hour? {
-  warned = try warning(flight)
-  if warned.cause is :edge_of_chart { none } else { warned.hour }
-}
-
 fn cause_of(now: Flight, end: Flight) -> Cause {
   if end.ending == :blown_away { return :edge_of_chart }
 

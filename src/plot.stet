@@ -5,6 +5,7 @@ import ./expedition { Expedition }
 import ./flight { Flight }
 import ./land
 import ./logbook
+import ./lookout { Warning }
 import ./map
 import ./sights { Sight }
 import ./words { layer_heights }
@@ -14,7 +15,7 @@ pub fn text(expedition: Expedition, plan: [Step]) -> Text {
   end = plotted.flight
   outcome = match plotted.stop {
     some(:refused(step)) => return "She wouldn't have the stores for step {step}.\n"
-    some(:in_doubt(doubt, down_at)) => stop_line(end.hour, doubt) + down_line(down_at)
+    some(:in_doubt(doubt, warning)) => stop_line(end.hour, doubt) + warning_line(warning)
     none => ending_line(end)
   }
 
@@ -82,7 +83,12 @@ fn stop_line(hour: Hour, doubt: Doubt) -> Text {
   "The plot stops at {clock_text(hour)}: {reason}.\n"
 }
 
-fn down_line(down_at: Hour?) -> Text {
-  hour = down_at else return ""
-  "With no more orders, she would be DOWN at {clock_text(hour)}.\n"
+fn warning_line(warning: Warning?) -> Text {
+  warned = warning else return ""
+  fate = match warned.cause {
+    :cooling | :high_ground | :too_heavy => "DOWN"
+    :edge_of_chart => "OFF the chart"
+  }
+
+  "With no more orders, she would be {fate} at {clock_text(warned.hour)}.\n"
 }

@@ -329,7 +329,7 @@ fn look_alike(one: Expedition, other: Expedition) -> Bool {
     and Layer.all.all(layer => one.known_wind(layer) == other.known_wind(layer))
 }
 
-test "apart from its DOWN line, a plot reads the same in weathers that look alike" (
+test "apart from its DOWN or OFF line, a plot reads the same in weathers that look alike" (
   plan: List<Step>,
 ) {
   launches = List.filled_by(200, seed => Expedition.start(u32(seed)))
