@@ -303,6 +303,21 @@ test "the table names the least sand that would scrape into a distant layer" {
   expect row_at(shown, 3000).ends_with("  drop 105")
 }
 
+const keep_only_the_furs =
+  "drop anchor,drop mail,drop gramophone,drop stove,drop theodolite,drop picnic"
+
+test "with only the furs left, the table names the least sand and not all of it" {
+  shown = reply_to(1, "{keep_only_the_furs},drop 243,vent 350,look")
+  expect row_at(shown, 2000).ends_with("  drop 48 (only just)")
+  expect row_at(shown, 1000).ends_with("  drop 8")
+}
+
+test "with only the furs left, and little sand or none, just waiting may only just do" {
+  orders = each("drop 295,vent 402", "drop 300,vent 407")
+  shown = reply_to(1, "{keep_only_the_furs},{orders},look")
+  expect row_at(shown, 1000).ends_with("  just wait (only just)")
+}
+
 test "an order that only just does is marked like any other" {
   shown = reply_to(1, "drop 300,vent 325,wait,wait")
   expect row_at(shown, 0).ends_with("  just wait (only just) DOWN at 00:00")
