@@ -55,6 +55,13 @@ pub fn way_to(now: Flight, layer: Layer) -> Way {
     kg <= now.load.sand and every less in 0..kg { not gets_there(now, less, layer) }
   }
 
+  // Whenever the aim takes more than the sand, but some sand or none would do, it's "only just".
+  claim if has_room_for_aim(now, layer) and not meets_aim(now, now.load.sand, layer) {
+    every kg in 0..=now.load.sand {
+      if gets_there(now, kg, layer) { result is :only_just(_) }
+    }
+  }
+
   // Doing as it says has her in the layer, unless the flight ends first. If she comes down, it's on
   // higher ground than what's below her now.
   claim if now.ending is none and after_following(now, layer, result) returns some(end) {
@@ -84,6 +91,20 @@ pub fn way_to(now: Flight, layer: Layer) -> Way {
   }
 
   :out_of_reach
+}
+
+// The table aims 200 m inside the layer, and as far above the ground.
+spec fn aimed_height(now: Flight, layer: Layer) -> Int {
+  max(1000 * Int(layer), now.position.terrain().height) + 200
+}
+
+spec fn has_room_for_aim(now: Flight, layer: Layer) -> Bool {
+  aimed_height(now, layer) <= min(1000 * Int(layer) + 800, now.ceiling())
+}
+
+// Whether dropping this much would leave her balance that high when she's had time to get there.
+spec fn meets_aim(now: Flight, kg: Int, layer: Layer) -> Bool {
+  now.trim().balance_height_after(4 * watches_to(now, layer)) + 20 * kg >= aimed_height(now, layer)
 }
 
 fn least_sand(now: Flight, layer: Layer) -> Size? {

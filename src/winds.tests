@@ -171,9 +171,20 @@ test "a layer is ruled out only for a true reason over any ground, at any watch"
   }
 }
 
+// Whether all the sand would leave her balance less than 200 m above the layer's floor or the
+// ground.
+fn aim_takes_more_than_the_sand(now: Flight, layer: Layer) -> Bool {
+  lightest = after_order(now, :drop_sand(now.load.sand))
+  lightest.trim().balance_height_after(4 * watches_to(now, layer))
+    < max(1000 * Int(layer), now.position.terrain().height) + 200
+}
+
 // Flies each weight of sand that the row says is too little.
 fn check_thrift(now: Flight, layer: Layer, advice: Str) {
-  if advice.contains("more than the sand") {
+  if advice == "(the ground is too high)" or advice == "(too cold without furs)" { return }
+
+  is_short = advice.contains("more than the sand") or aim_takes_more_than_the_sand(now, layer)
+  if is_short and not advice.contains("only just") {
     expect every kg in 0..=now.load.sand { not reaches(after_order(now, :drop_sand(kg)), layer) }
   }
 
@@ -208,6 +219,24 @@ test "more than the sand is asked for only when no sand would do, wherever it ru
         level = floating(seed, position, height, hour, [:drop_sand(300 - sand)])
         sinking = after_order(level, :vent(vented))
         for now in [sinking, after_order(sinking, :jettison(:furs))] {
+          for layer in Layer.all { check_thrift(now, layer, advice_for(now, layer)) }
+        }
+      }
+    }
+  }
+}
+
+test "the least sand is named whichever belongings are gone, and with no sand left" (
+  seed: u32,
+  sand: Little,
+  kept: List<Item>,
+) {
+  for aboard in [kept, [Item.furs], []] {
+    orders = Item.all.filter(item => not aboard.has(item)).map(item => Order.jettison(item))
+    for left in [0, sand] {
+      for hour in 0..24 by 4 {
+        for height in 200..4900 by 330 {
+          now = floating(seed, land.launch_field, height, hour, orders + [:drop_sand(300 - left)])
           for layer in Layer.all { check_thrift(now, layer, advice_for(now, layer)) }
         }
       }
