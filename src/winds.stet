@@ -81,15 +81,17 @@ pub fn way_to(now: Flight, layer: Layer) -> Way {
   expected = now.trim().balance_height_after(watches_to(now, layer) * watch_hours)
   cheapest = max(lowest - expected, 0).ceil_div(metres_per_kg)
     - max(expected - highest, 0).ceil_div(metres_per_kg)
-  most = expendable_kg(now.load)
-  for lift in min(cheapest, most)..=most {
-    if not gets_there(now, lift, layer) { continue }
-
-    // The margin isn't worth a belonging.
-    if lift > now.load.sand and least_sand(now, layer) is some(kg) { return :only_just(kg) }
+  sand = now.load.sand
+  if least_lift(now, layer, cheapest, sand) is some(lift) {
     return if lift > 0 { :drop(lift) } else if lift < 0 { :vent(-lift) } else { :no_order }
   }
 
+  // The margin isn't worth a belonging.
+  if least_lift(now, layer, 0, sand) is some(kg) { return :only_just(kg) }
+
+  most = expendable_kg(now.load)
+  aimed_loss = max(min(cheapest, most), sand + 1)
+  if least_lift(now, layer, aimed_loss, most) is some(kg) { return :drop(kg) }
   :out_of_reach
 }
 
@@ -107,9 +109,9 @@ spec fn meets_aim(now: Flight, kg: Int, layer: Layer) -> Bool {
   now.trim().balance_height_after(4 * watches_to(now, layer)) + 20 * kg >= aimed_height(now, layer)
 }
 
-fn least_sand(now: Flight, layer: Layer) -> Size? {
-  for kg in 0..=now.load.sand {
-    if gets_there(now, kg, layer) { return kg }
+fn least_lift(now: Flight, layer: Layer, least: Int, most: Int) -> Int? {
+  for lift in least..=most {
+    if gets_there(now, lift, layer) { return lift }
   }
 
   none
