@@ -303,6 +303,22 @@ test "the table names the least sand that would scrape into a distant layer" {
   expect row_at(shown, 3000).ends_with("  drop 105")
 }
 
+test "sand that has her in a distant layer after one watch counts, though she then sinks out" {
+  expect reply_to(1, "drop 175,vent 148,wait,drop 120,wait").contains("Height 4,017 m")
+  expect row_at(reply_to(1, "drop 175,vent 148,wait"), 4000).ends_with("  drop 120 (only just)")
+}
+
+test "a distant layer's row names one watch when that takes less sand than two" {
+  expect row_at(reply_to(1, "drop 150,vent 125,wait"), 4000).ends_with("  drop 121 (only just)")
+}
+
+test "a distant layer isn't out of reach if losing belongings would end this watch there" {
+  shown = reply_to(1, "drop 285,vent 254,wait")
+  expect row_at(shown, 4000).ends_with("  lose 117 kg (more than the sand)")
+  expect row_at(shown, 3000).ends_with("  lose 77 kg (more than the sand)")
+  expect row_at(reply_to(1, "drop 300,vent 300,look"), 4000).ends_with("  (out of reach for now)")
+}
+
 const keep_only_the_furs =
   "drop anchor,drop mail,drop gramophone,drop stove,drop theodolite,drop picnic"
 
