@@ -17,6 +17,9 @@ const compass_points: List<Text> = [
   "NNW",
 ]
 
+// How long a row gives her to get to its layer.
+pub type Watches = Int where 1 <= it <= 2
+
 pub type Way =
   | no_order
   | drop(Size)       // This may be more than the sand.
@@ -35,7 +38,7 @@ table Danger | word: Str | fate: Str {
 data Mark { danger: Danger, hour: Hour }
 
 // A distant layer is more than one watch's climb or fall away.
-fn watches_to(now: Flight, layer: Layer) -> Size {
+fn watches_to(now: Flight, layer: Layer) -> Watches {
   above = layer.floor() + margin - now.height
   below = now.height - (layer.floor() + layer_depth - margin)
   if max(above, below) > climb_per_hour * watch_hours { 2 } else { 1 }
@@ -46,20 +49,25 @@ fn watches_to(now: Flight, layer: Layer) -> Size {
 pub fn way_to(now: Flight, layer: Layer) -> Way {
   claim if result is :vent(volume) { volume <= now.gas }
 
-  // More than the sand is asked for only if no weight of sand would do, nor just waiting.
-  claim if result is :drop(kg) and kg > now.load.sand {
-    every less in 0..=now.load.sand { not gets_there(now, less, layer) }
+  // The sand is given up on only if no weight of it would do, nor just waiting.
+  claim if result is :out_of_reach or (result is :drop(kg) and kg > now.load.sand) {
+    every less in 0..=now.load.sand { not would_do(now, less, layer) }
   }
 
   claim if result is :only_just(kg) {
-    kg <= now.load.sand and every less in 0..kg { not gets_there(now, less, layer) }
+    kg <= now.load.sand and every less in 0..kg { not would_do(now, less, layer) }
   }
 
   // Whenever the aim takes more than the sand, but some sand or none would do, it's "only just".
   claim if has_room_for_aim(now, layer) and not meets_aim(now, now.load.sand, layer) {
     every kg in 0..=now.load.sand {
-      if gets_there(now, kg, layer) { result is :only_just(_) }
+      if would_do(now, kg, layer) { result is :only_just(_) }
     }
+  }
+
+  // A distant layer isn't out of reach if any loss that she can afford would end this watch there.
+  claim if result is :out_of_reach and watches_to(now, layer) == 2 {
+    every kg in 0..=expendable_kg(now.load) { not gets_there(now, kg, layer, 1) }
   }
 
   // Doing as it says has her in the layer, unless the flight ends first. If she comes down, it's on
@@ -95,6 +103,11 @@ pub fn way_to(now: Flight, layer: Layer) -> Way {
   :out_of_reach
 }
 
+// For a distant layer, the end of either watch counts.
+spec fn would_do(now: Flight, kg: Int, layer: Layer) -> Bool {
+  gets_there(now, kg, layer, 1) or gets_there(now, kg, layer, watches_to(now, layer))
+}
+
 // The table aims 200 m inside the layer, and as far above the ground.
 spec fn aimed_height(now: Flight, layer: Layer) -> Int {
   max(1000 * Int(layer), now.position.terrain().height) + 200
@@ -111,7 +124,7 @@ spec fn meets_aim(now: Flight, kg: Int, layer: Layer) -> Bool {
 
 fn least_lift(now: Flight, layer: Layer, least: Int, most: Int) -> Int? {
   for lift in least..=most {
-    if gets_there(now, lift, layer) { return lift }
+    if gets_there(now, lift, layer, watches_to(now, layer)) { return lift }
   }
 
   none
@@ -124,26 +137,24 @@ fn expendable_kg(load: Load) -> Int {
 }
 
 // `lift` is the kilograms that are dropped or, if it's negative, the cubic metres that are vented.
-fn gets_there(now: Flight, lift: Int, layer: Layer) -> Bool {
+fn gets_there(now: Flight, lift: Int, layer: Layer, watches: Watches) -> Bool {
   ground = now.position.terrain().height
   ordered = Trim { ..now.trim(), gas: now.gas + min(lift, 0), kg: now.load.kg() - max(lift, 0) }
   first = ordered.try_watch()
-  last = if watches_to(now, layer) == 2 { first.end.try_watch() } else { first }
+  last = if watches == 2 { first.end.try_watch() } else { first }
   min(first.lowest, last.lowest) > ground and layer_at(last.end.height) == layer
 }
 
 // A weight of sand that the trial turns down wouldn't have done in the real flight either.
-pub proof fn no_sand_is_overlooked(now: Flight, kg: Size, layer: Layer) {
-  require now.ending is none and kg <= now.load.sand and not gets_there(now, kg, layer)
+pub proof fn no_sand_is_overlooked(now: Flight, kg: Size, layer: Layer, watches: Watches) {
+  require now.ending is none and kg <= now.load.sand and not gets_there(now, kg, layer, watches)
 
   spec ground = now.position.terrain().height
   claim if after_order(now, :drop_sand(kg)) returns ordered
       and after_clearing(ordered, ground) returns some(first)
-      and (if watches_to(now, layer) == 2 {
-        after_clearing(first, ground)
-      } else {
-        some(first)
-      }) returns some(end) {
+      and (if watches == 2 { after_clearing(first, ground) } else { some(first) }) returns some(
+        end
+      ) {
     layer_at(end.height) != layer
   }
 }

@@ -8,12 +8,12 @@ expect describe(Wind { east: 0, north: -9 }) == "S    9 km/h"
 expect describe(Wind { east: -12, north: 5 }) == "WNW 13 km/h"
 expect describe(Wind { east: -1, north: 20 }) == "N   20 km/h"
 
-type Watches = Int where 0 <= it <= 6
+type Flown = Int where 0 <= it <= 6
 
-test "the advised order ends the watch in that layer" (seed: u32, watches: Watches, layer: Layer) {
+test "the advised order ends the watch in that layer" (seed: u32, flown: Flown, layer: Layer) {
   var now = Flight.launch(Weather { seed })
   now.obey(:drop_sand(80))
-  for _ in 0..watches { _ = now.fly_watch() }
+  for _ in 0..flown { _ = now.fly_watch() }
   match way_to(now, layer) {
     :no_order => {}
     :drop(kg) | :only_just(kg) => now.obey(:drop_sand(kg))
@@ -112,15 +112,20 @@ test "the printed advice comes true all through a game" { check_advice(each(usua
 
 test "the printed advice comes true in any weather" (seed: u32) { check_advice(seed) }
 
-// Whether she gets there in time without meeting the ground that's below her now.
-fn reaches(now: Flight, layer: Layer) -> Bool {
+// Whether she's there after so many watches, without meeting the ground that's below her now.
+fn is_there_after(now: Flight, layer: Layer, watches: Int) -> Bool {
   var later = copy now
-  for _ in 0..4 * watches_to(now, layer) {
+  for _ in 0..4 * watches {
     later = after_hour(later)
     if later.ending is not none or later.height <= now.position.terrain().height { return false }
   }
 
   later.height / 1000 == Int(layer)
+}
+
+// For a distant layer, the end of either watch counts.
+fn reaches(now: Flight, layer: Layer) -> Bool {
+  any watches in 1..=watches_to(now, layer) { is_there_after(now, layer, watches) }
 }
 
 // Tries each weight of sand, with her belongings and without, and up to the whole sky's worth of
@@ -194,6 +199,9 @@ fn check_thrift(now: Flight, layer: Layer, advice: Str) {
     named = now.load.sand - end.load.sand
     expect advice.starts_with(if named == 0 { "just wait (" } else { "drop {named} (" })
     expect every kg in 0..named { not reaches(after_order(now, :drop_sand(kg)), layer) }
+    if advice.contains("two watches") {
+      expect not is_there_after(after_order(now, :drop_sand(named)), layer, 1)
+    }
   }
 }
 
