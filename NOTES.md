@@ -25,6 +25,8 @@ None.
 14. No news is lost, and none is told twice.
 15. A wait that begins with no warning never loses her, and warns me at the same watch as plain waits
     would.
+16. Whenever the table's aim takes more than the sand, but some of the sand or none would get her into
+    the layer, the row names the least that would, as "only just".
 
 ## Other rules
 - Orders take no time, and any number can be given in a watch.
@@ -41,11 +43,15 @@ None.
 - The table's order for a layer puts her in it, unless she first drifts onto higher ground, off the
   chart or to the coast. It's chosen by the ground below her now.
   A layer is "out of reach" if losing the sand and every belonging but the furs wouldn't have her
-  there in time.
+  there in time, and no smaller loss would end this watch in a layer that's two watches away.
 - Test balloons aren't ballast. They can't be dropped, and the table doesn't count on them.
 - The table aims 200 m inside a layer and above the ground, so over the hills it rules out the lowest
   layer. Only where that aim takes more than the sand does it name the least sand, or none, that gets
-  her in at all, as "only just".
+  her in at all, as "only just". The aim also takes more than the sand if every order that would meet
+  it fails on the way, at the ground or her ceiling.
+- For a layer that's two watches away, "only just" counts the end of either watch, even if she would
+  then leave the layer or come down, which is left to the row's mark. `lose N kg` goes by the second
+  watch, and only where that's out of reach does it name the least loss that ends this watch there.
 - A row is marked DOWN or OFF even if its wind is `?`, which stays hidden, and its order can still be
   given. A row with no order, such as `lose N kg`, has no mark. Below the rows, a line explains each
   kind of mark that's shown, DOWN first.

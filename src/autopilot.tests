@@ -37,8 +37,8 @@ fn merit(expedition: Expedition, layer: Layer) -> Int {
   wind = expedition.known_wind(layer) else return Int.min_value()
   cost = match winds.way_to(now, layer) {
     :no_order => 0
-    :drop(kg) if kg < now.load.droppable_kg() - 30 => kg
-    :only_just(kg) => kg
+    :drop(kg) | :lose(kg, _) if kg < now.load.droppable_kg() - 30 => kg
+    :only_just(kg, _) => kg
     :vent(volume) => volume
     else => return Int.min_value()
   }
@@ -55,7 +55,7 @@ fn steer(edit expedition: Expedition) {
 
   best = Layer.all.max_by(layer => merit(expedition, layer)) else panic("there are layers")
   match winds.way_to(expedition.flight, best) {
-    :drop(kg) | :only_just(kg) => lighten(edit expedition, kg)
+    :drop(kg) | :only_just(kg, _) | :lose(kg, _) => lighten(edit expedition, kg)
     :vent(volume) => expedition.obey(:vent(volume))
     else => {}
   }

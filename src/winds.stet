@@ -22,8 +22,9 @@ pub type Watches = Int where 1 <= it <= 2
 
 pub type Way =
   | no_order
-  | drop(Size)       // This may be more than the sand.
-  | only_just(Size)  // The least sand, perhaps none, that gets her there without the margin.
+  | drop(Size)
+  | only_just(Size, Watches)  // The least sand, perhaps none, that does without the margin.
+  | lose(Size, Watches)       // More than the sand.
   | vent(Size)
   | underground
   | too_cold
@@ -44,24 +45,40 @@ fn watches_to(now: Flight, layer: Layer) -> Watches {
   if max(above, below) > climb_per_hour * watch_hours { 2 } else { 1 }
 }
 
+// How long the row says that its way takes.
+fn watches_for(now: Flight, layer: Layer, way: Way) -> Watches {
+  if way is :only_just(_, watches) | :lose(_, watches) { watches } else { watches_to(now, layer) }
+}
+
 // An order that would have her in the layer when she's had time to get there. It allows for the
 // ground that she's over now. What she would drift onto is left to `mark_for`.
 pub fn way_to(now: Flight, layer: Layer) -> Way {
   claim if result is :vent(volume) { volume <= now.gas }
+  claim if result is :drop(kg) { kg <= now.load.sand }
 
   // The sand is given up on only if no weight of it would do, nor just waiting.
-  claim if result is :out_of_reach or (result is :drop(kg) and kg > now.load.sand) {
+  claim if result is :lose(_, _) | :out_of_reach {
     every less in 0..=now.load.sand { not would_do(now, less, layer) }
   }
 
-  claim if result is :only_just(kg) {
-    kg <= now.load.sand and every less in 0..kg { not would_do(now, less, layer) }
+  // "Only just" names the least sand, and says one watch just when that has her there after one.
+  claim if result is :only_just(kg, watches) {
+    kg <= now.load.sand
+      and (watches == 1) == gets_there(now, kg, layer, 1)
+      and every less in 0..kg { not would_do(now, less, layer) }
   }
 
   // Whenever the aim takes more than the sand, but some sand or none would do, it's "only just".
   claim if has_room_for_aim(now, layer) and not meets_aim(now, now.load.sand, layer) {
     every kg in 0..=now.load.sand {
-      if would_do(now, kg, layer) { result is :only_just(_) }
+      if would_do(now, kg, layer) { result is :only_just(_, _) }
+    }
+  }
+
+  // The margin is never given up while some weight of sand would meet the aim and get her there.
+  claim if result is :only_just(_, _) {
+    every kg in 0..=now.load.sand {
+      if meets_aim(now, kg, layer) { not gets_there(now, kg, layer, watches_to(now, layer)) }
     }
   }
 
@@ -70,13 +87,15 @@ pub fn way_to(now: Flight, layer: Layer) -> Way {
     every kg in 0..=expendable_kg(now.load) { not gets_there(now, kg, layer, 1) }
   }
 
-  // Doing as it says has her in the layer, unless the flight ends first. If she comes down, it's on
-  // higher ground than what's below her now.
+  // A loss that ends just this watch in a distant layer is the least that would.
+  claim if result is :lose(kg, 1) and watches_to(now, layer) == 2 {
+    gets_there(now, kg, layer, 1) and every less in 0..kg { not gets_there(now, less, layer, 1) }
+  }
+
   claim if now.ending is none and after_following(now, layer, result) returns some(end) {
-    (if end.ending is none { layer_at(end.height) == layer })
-      and if end.ending == :grounded {
-        end.position.terrain().height > now.position.terrain().height
-      }
+    is_as_promised(now, layer, end)
+  } by {
+    a_trial_comes_true(now, layer, result)
   }
 
   lowest = max(layer.floor(), now.position.terrain().height) + margin
@@ -86,21 +105,35 @@ pub fn way_to(now: Flight, layer: Layer) -> Way {
 
   // Start from the cheapest order that would leave her balance well inside the layer. On the way
   // she may touch down before dawn, or lose gas at her ceiling, so each lighter one is tried too.
-  expected = now.trim().balance_height_after(watches_to(now, layer) * watch_hours)
+  watches = watches_to(now, layer)
+  expected = now.trim().balance_height_after(watches * watch_hours)
   cheapest = max(lowest - expected, 0).ceil_div(metres_per_kg)
     - max(expected - highest, 0).ceil_div(metres_per_kg)
   sand = now.load.sand
-  if least_lift(now, layer, cheapest, sand) is some(lift) {
+  if least_lift(now, layer, watches, cheapest, sand) is some(lift) {
     return if lift > 0 { :drop(lift) } else if lift < 0 { :vent(-lift) } else { :no_order }
   }
 
-  // The margin isn't worth a belonging.
-  if least_lift(now, layer, 0, sand) is some(kg) { return :only_just(kg) }
+  // The margin isn't worth a belonging, and nor is staying in the layer for a second watch.
+  for kg in 0..=sand {
+    if gets_there(now, kg, layer, 1) { return :only_just(kg, 1) }
+    if watches == 2 and gets_there(now, kg, layer, 2) { return :only_just(kg, 2) }
+  }
 
   most = expendable_kg(now.load)
   aimed_loss = max(min(cheapest, most), sand + 1)
-  if least_lift(now, layer, aimed_loss, most) is some(kg) { return :drop(kg) }
+  if least_lift(now, layer, watches, aimed_loss, most) is some(kg) { return :lose(kg, watches) }
+  if watches == 2 and least_lift(now, layer, 1, sand + 1, most) is some(kg) { return :lose(kg, 1) }
   :out_of_reach
+}
+
+// Doing as a row says has her in the layer, unless the flight ends first. If she comes down, it's
+// on higher ground than what's below her now.
+spec fn is_as_promised(now: Flight, layer: Layer, end: Flight) -> Bool {
+  (if end.ending is none { layer_at(end.height) == layer })
+    and if end.ending == :grounded {
+      end.position.terrain().height > now.position.terrain().height
+    }
 }
 
 // For a distant layer, the end of either watch counts.
@@ -122,9 +155,9 @@ spec fn meets_aim(now: Flight, kg: Int, layer: Layer) -> Bool {
   now.trim().balance_height_after(4 * watches_to(now, layer)) + 20 * kg >= aimed_height(now, layer)
 }
 
-fn least_lift(now: Flight, layer: Layer, least: Int, most: Int) -> Int? {
+fn least_lift(now: Flight, layer: Layer, watches: Watches, least: Int, most: Int) -> Int? {
   for lift in least..=most {
-    if gets_there(now, lift, layer, watches_to(now, layer)) { return lift }
+    if gets_there(now, lift, layer, watches) { return lift }
   }
 
   none
@@ -145,6 +178,20 @@ fn gets_there(now: Flight, lift: Int, layer: Layer, watches: Watches) -> Bool {
   min(first.lowest, last.lowest) > ground and layer_at(last.end.height) == layer
 }
 
+// An order that passes the trial does as well in the real flight.
+proof fn a_trial_comes_true(now: Flight, layer: Layer, way: Way) {
+  spec watches = watches_for(now, layer, way)
+
+  require now.ending is none and match way {
+    :no_order => gets_there(now, 0, layer, watches)
+    :drop(kg) | :only_just(kg, _) => kg <= now.load.sand and gets_there(now, kg, layer, watches)
+    :vent(volume) => volume <= now.gas and gets_there(now, -volume, layer, watches)
+    else => true
+  }
+
+  claim if after_following(now, layer, way) returns some(end) { is_as_promised(now, layer, end) }
+}
+
 // A weight of sand that the trial turns down wouldn't have done in the real flight either.
 pub proof fn no_sand_is_overlooked(now: Flight, kg: Size, layer: Layer, watches: Watches) {
   require now.ending is none and kg <= now.load.sand and not gets_there(now, kg, layer, watches)
@@ -152,9 +199,8 @@ pub proof fn no_sand_is_overlooked(now: Flight, kg: Size, layer: Layer, watches:
   spec ground = now.position.terrain().height
   claim if after_order(now, :drop_sand(kg)) returns ordered
       and after_clearing(ordered, ground) returns some(first)
-      and (if watches == 2 { after_clearing(first, ground) } else { some(first) }) returns some(
-        end
-      ) {
+      and (if watches == 2 { after_clearing(first, ground) } else { some(first) }) returns last
+      and last is some(end) {
     layer_at(end.height) != layer
   }
 }
@@ -179,23 +225,21 @@ fn after_clearing(now: Flight, height: Int) -> Flight? {
 fn after_following(now: Flight, layer: Layer, way: Way) -> Flight? {
   next = after_watch(match way {
     :no_order => now
-    :drop(kg) if kg <= now.load.sand => after_order(now, :drop_sand(kg))
-    :only_just(kg) => after_order(now, :drop_sand(kg))
+    :drop(kg) | :only_just(kg, _) => after_order(now, :drop_sand(kg))
     :vent(volume) => after_order(now, :vent(volume))
     else => return none
   })
 
-  if watches_to(now, layer) == 2 { after_watch(next) } else { next }
+  if watches_for(now, layer, way) == 2 { after_watch(next) } else { next }
 }
 
 // The flight once a row's order has been given, or none if the row gives no order.
 fn after_giving(now: Flight, way: Way) -> Flight? {
   match way {
     :no_order => now
-    :drop(kg) if kg <= now.load.sand => after_order(now, :drop_sand(kg))
-    :only_just(kg) => after_order(now, :drop_sand(kg))
+    :drop(kg) | :only_just(kg, _) => after_order(now, :drop_sand(kg))
     :vent(volume) => after_order(now, :vent(volume))
-    :drop(_) | :underground | :too_cold | :out_of_reach => none
+    :lose(_, _) | :underground | :too_cold | :out_of_reach => none
   }
 }
 
@@ -263,15 +307,15 @@ pub fn chart(expedition: Expedition) -> Text {
 }
 
 fn describe_way(now: Flight, layer: Layer, way: Way) -> Text {
-  is_distant = watches_to(now, layer) > 1
-  delay = if is_distant { " (takes two watches)" } else { "" }
-  and_delay = if is_distant { ", two watches" } else { "" }
+  takes_two = watches_for(now, layer, way) == 2
+  delay = if takes_two { " (takes two watches)" } else { "" }
+  and_delay = if takes_two { ", two watches" } else { "" }
   match way {
     :no_order => "just wait{delay}"
-    :drop(kg) if kg > now.load.sand => "lose {kg} kg (more than the sand{and_delay})"
     :drop(kg) => "drop {kg}{delay}"
-    :only_just(0) => "just wait (only just{and_delay})"
-    :only_just(kg) => "drop {kg} (only just{and_delay})"
+    :only_just(0, _) => "just wait (only just{and_delay})"
+    :only_just(kg, _) => "drop {kg} (only just{and_delay})"
+    :lose(kg, _) => "lose {kg} kg (more than the sand{and_delay})"
     :vent(volume) => "vent {volume}{delay}"
     :underground => "(the ground is too high)"
     :too_cold => "(too cold without furs)"

@@ -14,14 +14,15 @@ test "the advised order ends the watch in that layer" (seed: u32, flown: Flown, 
   var now = Flight.launch(Weather { seed })
   now.obey(:drop_sand(80))
   for _ in 0..flown { _ = now.fly_watch() }
-  match way_to(now, layer) {
+  way = way_to(now, layer)
+  match way {
     :no_order => {}
-    :drop(kg) | :only_just(kg) => now.obey(:drop_sand(kg))
+    :drop(kg) | :only_just(kg, _) | :lose(kg, _) => now.obey(:drop_sand(kg))
     :vent(volume) => now.obey(:vent(volume))
     :underground | :too_cold | :out_of_reach => panic("the west is low, and the furs are aboard")
   }
 
-  for _ in 0..watches_to(now, layer) { _ = now.fly_watch() }
+  for _ in 0..watches_for(now, layer, way) { _ = now.fly_watch() }
   if now.ending == :blown_away { return }
   expect layer_at(now.height) == layer
 }
@@ -249,6 +250,30 @@ test "the least sand is named whichever belongings are gone, and with no sand le
         }
       }
     }
+  }
+}
+
+// From these heights, one watch's climb or fall only just reaches a distant layer.
+test "every kind of row is true where one watch would do for a distant layer" {
+  var one_watch_rows = List<Text>()
+  for (height, layer) in [(700, Layer.high), (1700, :top), (3300, :ground), (4300, :low)] {
+    for hour in 0..24 by 4 {
+      for sand in 0..=160 by 8 {
+        level = floating(1, land.launch_field, height, hour, [:drop_sand(300 - sand)])
+        for now in [level, after_order(level, :vent(250))] {
+          advice = advice_for(now, layer)
+          check_reason(now, layer, advice)
+          check_thrift(now, layer, advice)
+          end = follow(now, layer, advice) else continue
+          expect end.ending is none and end.height / 1000 == Int(layer)
+          if not advice.contains("two watches") { one_watch_rows.push(advice) }
+        }
+      }
+    }
+  }
+
+  for kind in ["drop", "just wait", "lose"] {
+    expect one_watch_rows.any(advice => advice.starts_with(kind))
   }
 }
 
