@@ -40,3 +40,12 @@ printf 'drop 120\nwait 2\nwait 6\n' | "$PROGRAM" --seed 4 > out
 expect_text 'WARNING: She will be blown off the chart at 13:00.'
 { printf 'wait '; repeated 1; echo; } | "$PROGRAM" --seed 1 > out
 expect_text 'Wait how long?'
+
+# The table and a plot both show the chart's edge before the sand is spent.
+printf 'wait\nwait\nplot drop 60\n' | "$PROGRAM" --seed 13 > out
+expect_text 'drop 27 OFF at 21:00'
+expect_text 'With no more orders, she would be OFF the chart at 03:00.'
+
+# The table's longest search: with all the stores and almost no gas, each loss is tried in vain.
+{ echo 'vent 1144'; yes look | head -n 2000; } | "$PROGRAM" --seed 1 > out
+[ "$(grep -c 'out of reach for now' out)" -eq 10000 ]
