@@ -13,79 +13,77 @@ None.
 6. The crossing can be made by steering well, and is seldom made by luck.
 7. An order in the table is marked DOWN or OFF just when giving it would leave me with that warning,
    of the ground or of the chart's edge, and at that same hour.
-8. The table never says "more than the sand" when the sand would do over the ground below her.
+8. The table never says "more than the sand" when the sand would do over the ground below her. If its
+   aim takes more than the sand, but some of the sand or none would get her into the layer, the row
+   names the least that would, as "only just".
 9. The log accounts for all the gas: from one row to the next, it falls by exactly what I vented, what
    was lost at the ceiling and what seeped away.
 10. What's plotted comes true. If I type the plan's steps and go on waiting, each place, figure,
     sighting and ending is as plotted.
 11. Plotting changes nothing: the game goes on just as if I hadn't asked.
 12. Apart from its DOWN or OFF line, a plot would read the same whatever the unmeasured winds were.
-13. After a `wait` with a count, the flight, the log, the map, the winds that I know and the score are
-    just as if I'd typed `wait` once for each watch that was flown.
-14. No news is lost, and none is told twice.
-15. A wait that begins with no warning never loses her, and warns me at the same watch as plain waits
-    would.
-16. Whenever the table's aim takes more than the sand, but some of the sand or none would get her into
-    the layer, the row names the least that would, as "only just".
+13. A `wait` with a count is as good as a plain `wait` for each watch that's flown. It leaves the same
+    flight, log, map, known winds and score, and tells all their news once and in order, before the
+    last report or in the closing pages. If it begins with no warning, it never loses her: it stops at
+    the watch at which plain waits would warn me, and forgets the rest of its count.
 
 ## Other rules
+
+### Orders
 - Orders take no time, and any number can be given in a watch.
-- The warning's reckoning is exact, even in a wind that the crew hasn't measured.
-- The night is from 20:00 to 05:00. From 16:00 the warning looks ahead to 08:00, and it always looks
-  at least two watches ahead. It's worked out again after every order, and never refuses a `wait`.
-- A `wait` takes a count from 1 to 6, written like the amount of a `vent`, and is 1 without one. With
-  anything else after it, no time passes. The word "the" is ignored there, as in every order.
-- A `wait` replies with each watch's news in turn, and then the last watch's report, or has all that
-  news in the closing pages. The log has a row for every watch.
-- A `wait` that stops early forgets the rest of its count.
-- A warning names the least sand that would lift it, except for one about the chart's edge. It says
-  until what hour that keeps her safe, since the danger may only be put off.
-- The table's order for a layer puts her in it, unless she first drifts onto higher ground, off the
-  chart or to the coast. It's chosen by the ground below her now.
-  A layer is "out of reach" if losing the sand and every belonging but the furs wouldn't have her
-  there in time, and no smaller loss would end this watch in a layer that's two watches away.
-- Test balloons aren't ballast. They can't be dropped, and the table doesn't count on them.
-- The table aims 200 m inside a layer and above the ground, so over the hills it rules out the lowest
-  layer. Only where that aim takes more than the sand does it name the least sand, or none, that gets
-  her in at all, as "only just". The aim also takes more than the sand if every order that would meet
-  it fails on the way, at the ground or her ceiling.
-- For a layer that's two watches away, "only just" counts the end of either watch, even if she would
-  then leave the layer or come down, which is left to the row's mark. `lose N kg` goes by the second
-  watch, and only where that's out of reach does it name the least loss that ends this watch there.
-- A row is marked DOWN or OFF even if its wind is `?`, which stays hidden, and its order can still be
-  given. A row with no order, such as `lose N kg`, has no mark. Below the rows, a line explains each
-  kind of mark that's shown, DOWN first.
-- She climbs or sinks at most 600 m an hour. In each hour she changes height first, and then drifts.
-- A cubic metre of gas seeps away every two hours.
-- The crew vents whatever gas would take them above 4,900 m, or above 3,500 m without the furs.
-  After such a watch, even the last, its news begins with its total, seepage not counted, and the
-  ceiling that held. The log has that total as the first remark under the row that ends the watch.
+- The count of a `wait` is written like the amount of a `vent`. With anything else after `wait`, no time
+  passes. The word "the" is ignored in every order.
+- A test balloon weighs 1 kg and shows every layer above, or just the next without the theodolite.
+  Test balloons aren't ballast: they can't be dropped, and the table doesn't count on them.
+
+### The flight and the weather
+- The night is from 20:00 to 05:00.
 - The sky changes at 08:00. A clear one moves her about 550 m up and down, and an overcast one 220 m.
 - The winds hold for six watches and turn during the seventh, and then the crew's readings are void.
   Only while they hold is one layer sure to blow east, one north-east and one south-east. While they
   turn, some layer still carries her toward the east.
 - The crew knows the wind of each layer that it has been in, and by day the one along the ground.
-- A test balloon weighs 1 kg and shows every layer above, or just the next without the theodolite.
-  It's kept if it would show nothing new.
+- After a watch that loses gas at the ceiling, even the last, its news begins with its total, seepage
+  not counted, and the ceiling that held. The log has a row for every watch, and has that total as the
+  first remark under the row that ends the watch.
 - The flight ends as soon as she's over the Amber Coast, at any height.
 - A wonder is seen from within 100 km. The Chalk Hare, the Drowned City and the Stone Fleet need
   daylight.
-- A plan has any number of steps, each a `drop`, `vent` or `wait` as it would be typed alone, but a
-  `wait` takes no count. One step that's anything else, even beyond the plot's end, has the whole plan
-  turned down.
+
+### The warning
+- Its reckoning is exact, even in a wind that the crew hasn't measured. It never refuses a `wait`.
+- Where it names sand, it says until what hour that keeps her safe, since the danger may only be put off.
+
+### The table
+- It aims 200 m inside a layer and above the ground below her now, so over the hills it rules out the
+  lowest layer. The aim also counts as taking more than the sand if every order that would meet it
+  fails on the way, at the ground or her ceiling.
+- For a layer that's two watches away, "only just" counts the end of either watch, even if she would
+  then leave the layer or come down. So a row may name a layer that she only falls through, and its
+  mark tells of the danger.
+- `lose N kg` goes by the second watch for such a layer, and only where that's out of reach does it name
+  the least loss that ends this watch there.
+- A layer is "out of reach" if losing the sand and every belonging but the furs wouldn't have her
+  there in time, and no smaller loss would end this watch in a layer that's two watches away.
+- A row is marked even if its wind is `?`, which stays hidden, and a marked order can still be given.
+  Below the rows, a line explains each kind of mark that's shown, DOWN first.
+
+### A plot
+- A plan has any number of steps, each written as it would be typed alone. One step that isn't a drop,
+  a vent or a plain wait, even beyond the plot's end, has the whole plan turned down.
 - A plot never enters a watch in which the winds turn. It stops before the first hour in which she
   would drift in a layer that's `?` now, even if the crew would know it by then. Touching down without
   drifting needs no wind.
 - The orders of the watch in which a plot stops are tried, even if none of its hours is plotted, and
   later steps aren't. If one that's tried would be refused, the reply gives just its step's number.
+  Otherwise any DOWN or OFF line is the warning after those orders, whose hour may lie beyond that watch.
 - A plot has a row for the end of each watch, before the next orders, and one for its last hour. Its
   `x`, its loss at the ceiling and its wonders go by the plotted hours alone, and not by where she is
   now. An `x` may hide her track, but never `@`, `P`, `?` or `*`.
 - A plot tells of each unseen wonder in range, without naming it: the first hour at which it would be
   seen, or else the first at which it's near in the dark.
-- A plot that stops has a DOWN or OFF line just when the navigator would warn of the ground or the
-  chart's edge at the start of the unfinished watch, after its orders. The hour may lie beyond that
-  watch. Later steps don't count.
+
+### The score and the program
 - The score is 1 for each 10 km east and 50 for each wonder. A crossing adds 300, 25 for each
   belonging kept, and 200 for landing within 100 km of Port Aurel. Quitting gives no score.
 - No printed line is wider than 80 characters.
