@@ -1,6 +1,10 @@
 import ./load { Item }
 import ./rambles { moments_aloft, usual_seeds }
 import ./calendar
+import ./typing {
+  advice_in, closing_pages, from_top_row, played, reply_to, row_at, unknown_layers, unwrapped,
+  warning_in,
+}
 
 type Amount = Int where 1 <= it <= 120
 type Step = drop(Amount) | jettison(Item) | vent(Amount) | release | wait | wait_again | say(Text)
@@ -86,15 +90,13 @@ test "each reply describes the flight as it is after the line, and not as it was
 
 test "every kind of order that's carried out is followed by the new outlook" {
   line = each("drop 9", "drop stove", "vent 9", "test")
-  var game = Game(1)
-  for earlier in ["drop 20", "wait", "wait", "vent 80"] { _ = game.respond(earlier) }
+  var game = played(1, "drop 20,wait,wait,vent 80")
   reply = game.respond(line)
   expect reply.contains("WARNING") and reply.ends_with(report.outlook(game.expedition.flight))
 }
 
 test "an order given after the evening report brings its own warning" {
-  var game = Game(1)
-  for line in ["drop 20", "wait"] { _ = game.respond(line) }
+  var game = played(1, "drop 20,wait")
   expect not game.respond("wait").contains("WARNING")
   expect game.respond("vent 55").contains("WARNING: The night's cooling will bring her down")
   expect not game.respond("drop 55").contains("WARNING")
@@ -140,13 +142,7 @@ test "with no test balloons left, the crew isn't told that it keeps one" {
 }
 
 test "the table doesn't count on test balloons, which the crew won't part with as ballast" {
-  var game = Game(1)
-  for line in ["drop 300", "vent 265", "test"] { _ = game.respond(line) }
-  for item in Item.all {
-    if item != :furs { _ = game.respond("drop {item.name}") }
-  }
-
-  for line in ["test", "drop test balloons"] { _ = game.respond(line) }
+  var game = played(1, "drop 300,vent 265,test,{keep_only_the_furs},test,drop test balloons")
   expect game.expedition.flight.load.test_balloons == 7
   expect game.respond("look").contains("4,000-4,999  SE  35 km/h    (out of reach for now)")
 }
@@ -154,29 +150,13 @@ test "the table doesn't count on test balloons, which the crew won't part with a
 test "over the peaks without furs, the table finds the sand that would hold her up until dusk" {
   to_the_peaks =
     "w,t,w,d furs,w,d 16,w,w,w,w,d 39,w,w,d 22,w,v 8,w,d 3,w,t,w,d 29,w,w,d 84,w,w,w,w,w"
-  var game = Game(1523)
-  for line in to_the_peaks.split(',') { _ = game.respond(line) }
+  var game = played(1523, to_the_peaks)
   evening = game.respond("look")
 
   _ = game.respond("drop 76")
   expect game.respond("wait").contains("Height 3,201 m")
   expect evening.contains("3,000-3,999  E   23 km/h    drop 76")
 }
-
-// Plays the lines, and returns the last reply as it's printed.
-fn reply_to(seed: u32, lines: Str) -> Text {
-  var game = Game(seed), reply = ""
-  for line in lines.split(',') { reply = game.respond(line) }
-  reply
-}
-
-// The lines of a reply, from the table's top row on.
-fn from_top_row(reply: Str) -> List<Str> {
-  (reply.cut_text("to end the watch there\n").1 else panic("there's no table")).lines()
-}
-
-// A row is named by the floor of its layer.
-fn row_at(reply: Str, floor: Int) -> Str { from_top_row(reply)[4 - floor / 1000] }
 
 const down_line = "DOWN: with that order and no other, she would meet the ground at that hour."
 
@@ -209,11 +189,6 @@ test "a table whose orders are all safe says nothing of coming down" {
 
 const off_line = "OFF: with that order and no other, she would leave the chart at that hour."
 
-// What each row says in its last column, from the top down.
-fn orders_in(reply: Str) -> List<Str> {
-  from_top_row(reply)[..5].map(row => row.split_text("  ").last() else panic("a row has columns"))
-}
-
 test "the table marks a drop that would take her off the chart, before the sand is gone" {
   expect reply_to(13, "wait,wait,drop 27").contains("blown off the chart at 21:00.")
 
@@ -225,7 +200,7 @@ test "the table marks a drop that would take her off the chart, before the sand 
 
 test "a wind that isn't known can earn an OFF mark, whose line follows the DOWN line" {
   shown = reply_to(5, "wait,wait")
-  expect orders_in(shown) == [
+  expect from_top_row(shown)[..5].map(advice_in) == [
     "drop 199 (takes two watches)",
     "drop 127",
     "drop 77 OFF at 07:00",
@@ -246,8 +221,7 @@ test "the OFF line comes before the news that the winds are turning" {
 // What to type for a row's order, if it gives one. To just wait takes no order, so there `look`
 // shows the warning that she's left with.
 fn line_for(row: Str) -> Text? {
-  advice = row.split_text("  ").last() else panic("a row has columns")
-  match advice.words().list() {
+  match advice_in(row).words().list() {
     ["just", "wait", ..] => "look"
     ["drop", kg, ..] => "drop {kg}"
     ["vent", volume, ..] => "vent {volume}"
@@ -257,10 +231,8 @@ fn line_for(row: Str) -> Text? {
 
 // The mark that would foretell a reply's warning.
 fn mark_for_warning(reply: Str) -> Text? {
-  said = reply.words().list().join(" ")
-  (danger, rest) = (try said.cut_text("WARNING: ").1).cut_text(" at ")
-  hour = (rest else panic("no hour is named")).first_bytes(5)
-  if danger.contains("off the chart") { "OFF at {hour}" } else { "DOWN at {hour}" }
+  warned = try warning_in(reply)
+  if warned.is_of_edge { "OFF at {warned.time}" } else { "DOWN at {warned.time}" }
 }
 
 // This goes by the printed words alone: it types each row's order, and reads the reply.
@@ -377,7 +349,7 @@ test "nothing is said of a ceiling that she hasn't met" {
 }
 
 test "help gives both ceilings, and says that gas is lost there" {
-  said = reply_to(1, "help").words().list().join(" ")
+  said = unwrapped(reply_to(1, "help"))
   expect said.contains("ceiling is 4,900 m, or 3,500 m without the furs. Gas is lost there")
 }
 
@@ -388,7 +360,7 @@ test "help says that test balloons aren't ballast, and fits a terminal" {
 }
 
 test "help explains plot, p and the x, and the prompt lists plot after wait" {
-  said = reply_to(1, "help").words().list().join(" ")
+  said = unwrapped(reply_to(1, "help"))
   expect said.contains("plot try a plan on paper, as in plot drop 10, wait, vent 5")
   expect said.contains("w, p, l and m are short for drop, vent, test, wait, plot, look and map.")
   expect said.contains("An x on its chart is her place after each hour.")
@@ -396,7 +368,7 @@ test "help explains plot, p and the x, and the prompt lists plot after wait" {
 }
 
 test "help explains the count of a wait, and when it ends early" {
-  said = reply_to(1, "help").words().list().join(" ")
+  said = unwrapped(reply_to(1, "help"))
   expect said.contains("wait 3 fly three watches, or any number from 1 to 6")
   expect said.contains("If it began with no warning, it stops as soon as there's one.")
   expect said.contains("A wait in a plan takes no count.")
@@ -437,11 +409,6 @@ fn reports_in(reply: Str) -> List<Str> {
   reply.lines().filter(line => line.starts_with("== Day")).map(line => line[3..15])
 }
 
-// The floors of the layers whose wind is `?`, from the top down.
-fn unknown_layers(reply: Str) -> List<Int> {
-  [4000, 3000, 2000, 1000, 0].filter(floor => row_at(reply, floor).contains("?"))
-}
-
 test "a wonder from the middle of a long wait is told once, and turned winds are forgotten" {
   reply = reply_to(1, "test,drop 51,W 3,vent 20,w 4")
   expect reply.count("You sight the Chalk Hare!") == 1
@@ -478,8 +445,7 @@ test "a long wait tells each watch's news in order, with a line for each loss at
 }
 
 test "a long wait ends with the flight, and all its news follows the log and the map" {
-  var game = Game(141)
-  for line in to_the_teeth.split(',') { _ = game.respond(line) }
+  var game = played(141, to_the_teeth)
   reply = game.respond("wait 6")
   (log, rest) = reply.cut_text(map.text(game.expedition))
   expect reports_in(reply).is_empty() and game.expedition.flight.hour == 60 + 5 * 4
@@ -527,11 +493,11 @@ test "a long wait stops at 16:00 for any other danger in the night" {
 
 test "a warning that the player has had doesn't stop a long wait" {
   expect reports_in(reply_to(2, "wait 6,wait 2")) == ["Day 2, 00:00"]
-  expect last_reply(2, "wait 6,wait 6").contains("She comes down")
+  expect closing_pages(2, "wait 6,wait 6").contains("She comes down")
 
   // This one is given at noon, and again at 16:00.
   expect reply_to(13, "vent 47,wait").contains("WARNING")
-  expect last_reply(13, "vent 47,wait,wait 6").contains("She comes down")
+  expect closing_pages(13, "vent 47,wait,wait 6").contains("She comes down")
 }
 
 test "a long wait stops for a warning of the daytime, and the next one flies on" {
@@ -540,7 +506,7 @@ test "a long wait stops for a warning of the daytime, and the next one flies on"
   expect reply.contains("WARNING: She will be blown off the chart at 13:00.")
   expect reply == reply_to(4, "drop 120,wait 2,wait 4") and reply == reply_to(4, "drop 120,wait 6")
 
-  end = last_reply(4, "drop 120,wait 2,wait 6,wait 6")
+  end = closing_pages(4, "drop 120,wait 2,wait 6,wait 6")
   expect end.contains(" 2 13:00 ") and end.contains("The last of the chart slides away.")
   expect end.ends_with("SCORE 42")
 }
@@ -549,7 +515,7 @@ test "a long wait stops at 04:00 for mountains that she would strike in the morn
   reply = reply_to(114, "drop 30,wait 6,wait 6,wait 6,wait 6,drop 42,wait 6")
   expect reports_in(reply) == ["Day 5, 04:00"] and reply.contains("Height 1,006 m")
 
-  said = reply.words().list().join(" ")
+  said = unwrapped(reply)
   expect said.contains("She will strike the Sawtooth Range at 09:00. Dropping 76 kg of sand")
 }
 
@@ -558,7 +524,7 @@ test "a long wait stops at noon, while there's still time to clear the peaks" {
   reply = reply_to(91, "{earlier},wait 6")
   expect reports_in(reply) == ["Day 5, 12:00"] and reply == reply_to(91, "{earlier},wait")
 
-  said = reply.words().list().join(" ")
+  said = unwrapped(reply)
   expect said.contains("She will strike the White Teeth at 17:00. Dropping 35 kg of sand")
 }
 
@@ -633,19 +599,11 @@ test "a crew that waits with no warning is never lost before it's given one" {
   }
 }
 
-// Plays the lines, and returns the last reply with its paragraphs unwrapped.
-fn last_reply(seed: u32, lines: Str) -> Text {
-  var game = Game(seed), reply = ""
-  for line in lines.split(',') { reply = game.respond(line) }
-  expect game.is_over()
-  reply.words().list().join(" ")
-}
-
 const to_the_fens = "t,d 1,w,d 2,w,d 22,w,d 15,w,d 6,w,w,w,t,d 111,w,d 30,w,d 22,w,v 64,w,v 26,w,"
   + "v 21,w,w,t,w,d 20,w,d 5,w,w,d 24,w,d 10,w,w,t,d anchor,d 28,w,d 4,w,w,w,w,w,w"
 
 test "a crossing ends with the log, the map, the picnic and a score" {
-  reply = last_reply(1, "{to_the_fens},t,v 3,w")
+  reply = closing_pages(1, "{to_the_fens},t,v 3,w")
   expect reply.contains("The anchor went overboard (30 kg).")
   expect reply.contains("*ooooooo@##")
   expect reply.contains("she drags through three hedges, and Orrowen is crossed! The band from")
@@ -657,13 +615,13 @@ test "a crossing ends with the log, the map, the picnic and a score" {
 }
 
 test "a picnic basket that went overboard is missed" {
-  reply = last_reply(1, "{to_the_fens},drop picnic,v 14,w")
+  reply = closing_pages(1, "{to_the_fens},drop picnic,v 14,w")
   expect reply.contains("a goat is eating a plum cake")
   expect reply.contains("5 of 7 belongings kept 125")
 }
 
 test "coming down short scores only for distance and wonders" {
-  reply = last_reply(1, "vent 100,wait")
+  reply = closing_pages(1, "vent 100,wait")
   expect reply.contains("She comes down in the Barley Downs")
   expect reply.ends_with("0 km flown east 0 0 of 7 wonders seen 0 SCORE 0")
 }

@@ -1,5 +1,6 @@
 import ./load { Item }
 import ./rambles { ramble, usual_seeds }
+import ./typing { unwrapped }
 
 test "the log has each watch's position and stores, and what went overboard" {
   var expedition = Expedition.start(1)
@@ -30,13 +31,13 @@ test "the printed log has the real figures of every watch, and each belonging th
     hour = min(4 * watch, end.flight.hour)
     then =
       moments.first_where(moment => moment.flight.hour == hour)?.flight else panic("it's flown")
-    expect row.replace(",", "").words().list().join(" ")
+    expect unwrapped(row.replace(",", ""))
       == "{1 + (8 + hour) / 24} {((8 + hour) % 24).zero_pad(2)}:00 {then.position.east - 175} "
         + "{then.position.north - 600} {then.height} {then.gas} {then.load.kg()} {then.load.sand} "
         + "{then.load.test_balloons}"
   }
 
-  remarks = printed.words().list().join(" ")
+  remarks = unwrapped(printed)
   for item in Item.all {
     expected = if end.flight.load.has(item) { 0 } else { 1 }
     expect remarks.count("The {item.title} went overboard ({item.kg} kg).") == expected

@@ -4,80 +4,78 @@ import ./game { Game }
 import ./load { Item }
 import ./rambles { moments_aloft, usual_seeds }
 import ./report
+import ./typing { played, unwrapped, warning_in }
 import ./weather { Layer }
 import ./winds
 
-// The game once these orders have been typed, one to a line.
-fn played(seed: u32, orders: Str) -> Game {
-  var game = Game(seed)
-  for line in orders.split(',') { _ = game.respond(line) }
-  game
-}
-
-fn reply(seed: u32, orders: Str, line: Str) -> List<Text> {
+// The lines of the reply to one more line, which may have commas of its own, as a plan does.
+fn reply_after(seed: u32, orders: Str, line: Str) -> List<Text> {
   var game = played(seed, orders)
   game.respond(line).lines().map(printed => "{printed}")
 }
 
 test "a plot stops where a wind isn't known" {
-  expect reply(1, "", "plot").last()
+  expect reply_after(1, "", "plot").last()
     == "The plot stops at 09:00: the wind at 1,000-1,999 m isn't known."
 }
 
 test "a plot ends where she would meet the ground" {
-  expect reply(1, "", "plot vent 19").last()
+  expect reply_after(1, "", "plot vent 19").last()
     == "She would meet the ground in the Outer Sea at 01:00."
 }
 
 test "a plot ends where she would leave the chart" {
-  expect reply(10, "test", "plot drop 200").last() == "She would be blown off the chart at 01:00."
+  expect reply_after(10, "test", "plot drop 200").last()
+    == "She would be blown off the chart at 01:00."
 }
 
 const to_the_last_day = "test,drop 100,w,w,w,drop 55,w,w,w,w,w,w,drop 62,w,w,w,w,w"
 
 test "a plot reaches the coast, though the winds are about to turn" {
-  expect reply(141, to_the_last_day, "plot").last()
+  expect reply_after(141, to_the_last_day, "plot").last()
     == "She would reach the coast at 16:00, 277 km from Port Aurel."
 }
 
 test "a step is only refused if the plot gets as far as that" {
   plan = "plot drop 200, wait, drop 101"
-  expect reply(1, "", plan) == ["The plot stops at 08:00: the wind at 1,000-1,999 m isn't known."]
-  expect reply(1, "test", plan) == ["She wouldn't have the stores for step 3."]
+  expect reply_after(1, "", plan)
+    == ["The plot stops at 08:00: the wind at 1,000-1,999 m isn't known."]
+  expect reply_after(1, "test", plan) == ["She wouldn't have the stores for step 3."]
 }
 
 test "any other step turns the whole plan down" {
   plan = each("plot test", "plot drop 10,", "plot drop 0", "plot vent 100, wait, map")
-  expect reply(1, each("", "test"), plan)
+  expect reply_after(1, each("", "test"), plan)
     == ["A plan is drop, vent and wait, with commas between (plot drop 10, wait, vent 5)."]
 }
 
 test "while the winds turn nothing is plotted, but the navigator still warns of the ground" {
   day = "test,drop 30,w,w,w,w,w,w"
   stop = "The plot stops at 08:00: the winds are turning."
-  expect reply(1, day, "plot") == [stop]
-  expect reply(1, day, "plot vent 100")
+  expect reply_after(1, day, "plot") == [stop]
+  expect reply_after(1, day, "plot vent 100")
     == [stop, "With no more orders, she would be DOWN at 10:00."]
 }
 
 test "the DOWN line reckons with a wind that isn't known" {
-  expect reply(20, "w, w, t, w, d 47, w, w, w, w", "plot vent 100") == [
+  expect reply_after(20, "w, w, t, w, d 47, w, w, w, w", "plot vent 100") == [
     "The plot stops at 12:00: the wind at 1,000-1,999 m isn't known.",
     "With no more orders, she would be DOWN at 15:00.",
   ]
 }
 
 test "a plot that stops warns of the chart's edge, even in a wind that isn't known" {
-  expect reply(13, "wait,wait", "plot drop 60").last_items(2) == [
+  expect reply_after(13, "wait,wait", "plot drop 60").last_items(2) == [
     "The plot stops at 17:00: the wind at 2,000-2,999 m isn't known.",
     "With no more orders, she would be OFF the chart at 03:00.",
   ]
 }
 
 test "a plot that ends off the chart, or stops with no warning, has no OFF line" {
-  expect reply(13, "wait,wait", "plot drop 27").last()
+  expect reply_after(13, "wait,wait", "plot drop 27").last()
     == "She would be blown off the chart at 21:00."
-  expect reply(13, "wait,wait", "plot").last() == "The plot stops at 08:00: the winds are turning."
+  expect reply_after(13, "wait,wait", "plot").last()
+    == "The plot stops at 08:00: the winds are turning."
 }
 
 // The chart's rows, without the border above and below.
@@ -87,12 +85,12 @@ fn marks_in(lines: [Text]) -> Int { chart_of(lines).sum(row => row.count("x")) }
 
 // The rows of a plot or the log, with one space between their columns.
 fn rows_of(lines: [Text]) -> List<Text> {
-  spaced = lines.map(line => line.words().list().join(" "))
+  spaced = lines.map(line => unwrapped(line))
   spaced.filter(line => line.count(" ") == 8 and not line.bytes.any(byte => byte.is_letter()))
 }
 
 test "a plot has the chart with her course on it, and a row for each watch" {
-  lines = reply(1, "test", "plot drop 30")
+  lines = reply_after(1, "test", "plot drop 30")
   expect chart_of(lines)[7].starts_with("|~~.@xxxxxxxx..ttttt")
   expect chart_of(lines)[8].starts_with("|~~~.......xx..tttttt")
   expect marks_in(lines) == 10
@@ -109,12 +107,12 @@ test "a plot has the chart with her course on it, and a row for each watch" {
 }
 
 test "a plot spends no sand, and leaves no mark on the map" {
-  expect reply(1, "test,plot drop 30", "look")[3].contains("with 300 kg of sand")
-  expect marks_in(reply(1, "test,plot drop 30", "map")) == 0
+  expect reply_after(1, "test,plot drop 30", "look")[3].contains("with 300 kg of sand")
+  expect marks_in(reply_after(1, "test,plot drop 30", "map")) == 0
 }
 
 test "a watch's row comes before the next watch's orders" {
-  shown = rows_of(reply(1, "test", "plot drop 51, wait, wait, wait, vent 20"))
+  shown = rows_of(reply_after(1, "test", "plot drop 51, wait, wait, wait, vent 20"))
   expect shown[2].starts_with("1 20:00 ") and shown[2].ends_with(" 1,139 1,050 249 7")
   expect shown.last() == "2 08:00 355 86 1,260 1,113 1,050 249 7"
 }
@@ -125,25 +123,25 @@ test "a plot that ends mid-watch has a row for that hour" {
     (1, "", "plot vent 19", 5, "2 01:00 -144 -64 0 "),
     (10, "test", "plot drop 200", 5, "2 01:00 -177 184 4,376 "),
   )
-  shown = rows_of(reply(u32(seed), orders, plan))
+  shown = rows_of(reply_after(u32(seed), orders, plan))
   expect shown.size == count and shown[count - 1].starts_with(last)
 }
 
 test "an x doesn't hide the balloon" {
-  expect chart_of(reply(1, "", "plot")) == chart_of(reply(1, "", "map"))
+  expect chart_of(reply_after(1, "", "plot")) == chart_of(reply_after(1, "", "map"))
 }
 
 test "the rows of a plot to the coast become the log's" {
-  plotted = rows_of(reply(141, to_the_last_day, "plot"))
+  plotted = rows_of(reply_after(141, to_the_last_day, "plot"))
   expect plotted.size == 6 and plotted[5].starts_with("4 16:00 2,697 -178 4,589 ")
-  expect rows_of(reply(141, "{to_the_last_day},plot,w,w,w,w,w", "w")).last_items(6) == plotted
+  expect rows_of(reply_after(141, "{to_the_last_day},plot,w,w,w,w,w", "w")).last_items(6) == plotted
 }
 
 // The sentences that follow the rows.
 fn remarks_of(lines: [Text]) -> List<Text> { lines.filter(line => line.ends_with(".")) }
 
 test "a wonder that's passed in the dark needs daylight" {
-  lines = reply(1, "test", "P d the anchor,drop 20 kg")
+  lines = reply_after(1, "test", "P d the anchor,drop 20 kg")
   expect rows_of(lines).last() == "2 08:00 520 96 1,640 1,133 1,051 280 7"
   expect remarks_of(lines) == [
     "A wonder would be near at 22:00, but it needs daylight.",
@@ -152,12 +150,12 @@ test "a wonder that's passed in the dark needs daylight" {
 }
 
 test "a wonder that's still in range at sunrise has just the hour at which it's seen" {
-  expect remarks_of(reply(1, "test", "plot drop 51, wait, wait, wait, vent 20"))
+  expect remarks_of(reply_after(1, "test", "plot drop 51, wait, wait, wait, vent 20"))
     == ["A wonder would be seen at 05:00.", "The plot stops at 08:00: the winds are turning."]
 }
 
 test "a plot gives the gas that would be lost at the ceiling" {
-  expect remarks_of(reply(10, "test", "plot drop 200"))
+  expect remarks_of(reply_after(10, "test", "plot drop 200"))
     == ["She would lose 7 m3 at the ceiling.", "She would be blown off the chart at 01:00."]
 }
 
@@ -205,11 +203,9 @@ fn time_of(at: Flight) -> Text { "{((8 + at.hour) % 24).zero_pad(2)}:00" }
 
 fn true_stop(now: Flight, reason: Str, ordered: Expedition) -> Text {
   stop = "The plot stops at {time_of(now)}: {reason}.\n"
-  said = report.outlook(ordered.flight).words().list().join(" ")
-  warning = said.cut_text("WARNING: ").1 else return stop
-  fate = if warning.contains("off the chart") { "OFF the chart" } else { "DOWN" }
-  hour = (warning.cut_text(" at ").1 else panic("no hour is named")).first_bytes(5)
-  "{stop}With no more orders, she would be {fate} at {hour}.\n"
+  warned = warning_in(report.outlook(ordered.flight)) else return stop
+  fate = if warned.is_of_edge { "OFF the chart" } else { "DOWN" }
+  "{stop}With no more orders, she would be {fate} at {warned.time}.\n"
 }
 
 fn true_ending(end: Flight) -> Text {

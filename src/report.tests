@@ -3,6 +3,7 @@
 import ./flight { after_hour, after_order }
 import ./load { Item }
 import ./rambles { moments_aloft, usual_seeds }
+import ./typing { unwrapped }
 
 fn clock(at: Flight) -> Int { (8 + at.hour) % 24 }
 
@@ -75,7 +76,7 @@ fn true_outlook(now: Flight) -> Text {
 
 fn check_outlooks(seed: u32) {
   for moment in moments_aloft(seed) {
-    expect outlook(moment.flight).words().list().join(" ") == true_outlook(moment.flight)
+    expect unwrapped(outlook(moment.flight)) == true_outlook(moment.flight)
   }
 }
 
@@ -93,7 +94,7 @@ fn is_safe_until(now: Flight, until: Str) -> Bool {
 fn check_promises(seed: u32) {
   for moment in moments_aloft(seed) {
     now = moment.flight
-    said = outlook(now).words().list().join(" ")
+    said = unwrapped(outlook(now))
     if not said.lower_ascii().contains("sand") { continue }
 
     // Gas is always seeping away, so no sand is enough for good.
@@ -122,13 +123,10 @@ test "the outlook advises the very last kilogram when it's needed" {
   var now = Expedition.start(1).flight
   now.obey(:vent(325))
   while is_saved_by(after_order(now, :vent(1)), 300) { now.obey(:vent(1)) }
-  expect outlook(now)
-    .words()
-    .list()
-    .join(" ")
+  expect unwrapped(outlook(now))
     .ends_with("Dropping 300 kg of sand would keep her safe until 16:00.")
   now.obey(:vent(1))
-  expect outlook(now).words().list().join(" ").contains("Sand alone won't keep her safe")
+  expect unwrapped(outlook(now)).contains("Sand alone won't keep her safe")
 }
 
 table watch_name(time: Int) -> Str {
@@ -187,7 +185,7 @@ test "the printed load names just what's aboard, each with its own weight" {
     load = moment.flight.load
     aboard = Item.all.filter(item => load.has(item))
     total = 380 + 85 + 204 + load.sand + load.test_balloons + aboard.sum(item => item.kg)
-    expect load_list(load).words().list().join(" ")
+    expect unwrapped(load_list(load))
       == "envelope and net 380 kg wicker car 85 kg crew of three 204 kg sand {load.sand} kg "
         + "test balloons {load.test_balloons} kg "
         + aboard.map(item => "{item.title} {item.kg} kg ").join("")

@@ -1,6 +1,7 @@
 import ./flight { Order, after_hour, after_order, after_watch, floating }
 import ./land { Position }
 import ./rambles { moments_aloft, usual_seeds }
+import ./typing { advice_in, row_at }
 import ./weather { Weather }
 
 expect describe(Wind { east: 30, north: 0 }) == "E   30 km/h"
@@ -43,14 +44,6 @@ test "the top layer is out of reach without furs" {
   expect way_to(now, :high) is :drop(_)
 }
 
-// The printed row for a layer. The top one comes first, below the heading.
-fn row_for(expedition: Expedition, layer: Layer) -> Text {
-  chart(expedition).lines()[5 - Int(layer)]
-}
-
-// What a row says in its last column.
-fn advice_in(row: Str) -> Str { row.split_text("  ").last() else panic("a row has columns") }
-
 // Does as the advice says, and waits for as long as it says. Where it's to lose more than the sand,
 // belongings go first, though not the furs. It's none only if the advice gives no order.
 fn follow(now: Flight, layer: Layer, advice: Str) -> Flight? {
@@ -88,8 +81,9 @@ fn follow(now: Flight, layer: Layer, advice: Str) -> Flight? {
 fn check_advice(seed: u32) {
   for moment in moments_aloft(seed) {
     now = moment.flight
+    shown = chart(moment)
     for layer in Layer.all {
-      row = row_for(moment, layer)
+      row = row_at(shown, 1000 * Int(layer))
       expect row.contains(" {(1000 * Int(layer)).with_commas()}-")
       end = follow(now, layer, advice_in(row)) else continue
       match end.ending {
@@ -153,8 +147,9 @@ fn check_reason(now: Flight, layer: Layer, advice: Str) {
 
 test "a layer is ruled out only for a true reason" {
   for moment in moments_aloft(each(usual_seeds)) {
+    shown = chart(moment)
     for layer in Layer.all {
-      check_reason(moment.flight, layer, advice_in(row_for(moment, layer)))
+      check_reason(moment.flight, layer, advice_in(row_at(shown, 1000 * Int(layer))))
     }
   }
 }
@@ -208,8 +203,9 @@ fn check_thrift(now: Flight, layer: Layer, advice: Str) {
 
 test "more than the sand is asked for only when no sand would do, all through a game" {
   for moment in moments_aloft(each(usual_seeds)) {
+    shown = chart(moment)
     for layer in Layer.all {
-      check_thrift(moment.flight, layer, advice_in(row_for(moment, layer)))
+      check_thrift(moment.flight, layer, advice_in(row_at(shown, 1000 * Int(layer))))
     }
   }
 }
@@ -329,9 +325,10 @@ test "the table in README.md is the one that's shown" {
 test "the marked row is her layer, and a wind that's shown is the one that would carry her" {
   for moment in moments_aloft(each(usual_seeds)) {
     now = moment.flight
+    shown = chart(moment)
     next = after_hour(now)
     for layer in Layer.all {
-      row = row_for(moment, layer)
+      row = row_at(shown, 1000 * Int(layer))
       expect row.starts_with(">") == (now.height / 1000 == Int(layer))
       expect row.contains("?") == (moment.known_wind(layer) is none)
       if row.contains("?") or next.ending is not none or next.height / 1000 != Int(layer) {
@@ -343,7 +340,7 @@ test "the marked row is her layer, and a wind that's shown is the one that would
       expect row.contains(describe(Wind { east, north }))
     }
 
-    expect chart(moment).contains("every wind will change") == (now.hour % 28 == 24)
+    expect shown.contains("every wind will change") == (now.hour % 28 == 24)
   }
 }
 
