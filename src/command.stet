@@ -3,11 +3,12 @@ import ./course { Step }
 import ./flight { Order }
 import ./load { Item }
 
-pub type Watches = Int where 1 <= it <= 6
+// How many watches one `wait` may ask for.
+pub type WaitCount = Int where 1 <= it <= 6
 
 pub type Command =
   | order(Order)
-  | wait(Watches)
+  | wait(WaitCount)
   | plot(List<Step>)
   | look
   | load
@@ -57,7 +58,7 @@ fn parse_single(words: [Str]) -> Command {
     }
     ["vent" | "v", ..] => fail Mistake.vent_how_much
     ["test" | "t"] => :order(:release_test_balloon)
-    ["wait" | "w", ..] => :wait(parse_watches(words[1..]) else fail Mistake.wait_how_long)
+    ["wait" | "w", ..] => :wait(parse_wait_count(words[1..]) else fail Mistake.wait_how_long)
     ["look" | "l"] => :look
     ["load"] => :load
     ["log"] => :log
@@ -83,10 +84,10 @@ fn is_called(item: Item, name: Str) -> Bool {
   item.name == name or item.title == name or item.title.words().has(name)
 }
 
-fn parse_watches(words: [Str]) -> Watches? {
+fn parse_wait_count(words: [Str]) -> WaitCount? {
   match words {
     [] => 1
-    [count] => Watches.of(try parse_amount(count))
+    [count] => WaitCount.of(try parse_amount(count))
     else => none
   }
 }

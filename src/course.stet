@@ -57,7 +57,8 @@ spec fn is_during_watch(now: Flight, ordered: Flight) -> Bool {
   now.hour - ordered.hour < 4 and now == after_hours(ordered, now.hour - ordered.hour)
 }
 
-// The four hours that those reckon for a `wait` are the ones that the game flies.
+// `after_typing` and `hours_flown` take a `wait` to be four hours of `after_hour`. This shows that
+// the game's own watch is just that.
 pub proof fn a_wait_is_four_hours(now: Flight) {
   claim if after_watch(now) returns later { later == after_hours(now, 4) }
 }
@@ -77,7 +78,7 @@ spec fn would_be_refused(start: Flight, plan: [Step], step: Int) -> Bool {
 }
 
 // This always ends, since the winds turn within a day.
-pub fn reckon(expedition: Expedition, plan: [Step]) -> Course {
+pub fn try_plan(expedition: Expedition, plan: [Step]) -> Course {
   // The plotted hours are the first of those that typing the steps would really fly. If nothing
   // cuts the course short, it has them all, and ends just as the flight would.
   spec start = expedition.flight

@@ -1,7 +1,7 @@
 // The conversation: a line comes in, and some lines go out.
 part waiting
 
-import ./command { Command, Watches }
+import ./command { Command, WaitCount }
 import ./expedition { Expedition }
 import ./flight { Ending, Flight, Order, after_order, after_watch, has_gained_nothing }
 import ./load
@@ -73,11 +73,11 @@ fn Game.give_order(edit self, order: Order) -> Text {
 
   @expedition.obey(order) catch _ { return story.refusal(order, @expedition.flight) }
   now = @expedition.flight
-  sighting = if is_test { "\n{winds.chart(@expedition)}\n" } else { "" }
+  sighting = if is_test { "\n{winds.text(@expedition)}\n" } else { "" }
   story.order_done(order) + report.stores(now) + sighting + report.outlook(now)
 }
 
-fn Game.wait(edit self, watches: Watches) -> Text {
+fn Game.wait(edit self, watches: WaitCount) -> Text {
   require @expedition.flight.ending is none
   claim @has_quit == old @has_quit
   claim @expedition.flight == after_wait(old @expedition.flight, watches)

@@ -7,6 +7,8 @@ import ./typing {
 }
 
 type Amount = Int where 1 <= it <= 120
+
+// `wait_again` is a second `wait`, so that generated games fly twice as often between their orders.
 type Step = drop(Amount) | jettison(Item) | vent(Amount) | release | wait | wait_again | say(Text)
 
 fn Step.line(self) -> Text {

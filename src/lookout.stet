@@ -21,11 +21,9 @@ fn watches_ahead(hour: Hour) -> Int {
 // The hour at which the reckoning stops. Nothing is promised beyond it.
 pub fn horizon(now: Hour) -> Hour { now + watches_ahead(now) * watch_hours }
 
-fn reckon(flight: Flight) -> Flight {
-  watches = watches_ahead(flight.hour)
-  var later = after_watch(after_watch(flight))
-  if watches > 2 { later = after_watch(later) }
-  if watches > 3 { later = after_watch(later) }
+fn flight_at_horizon(flight: Flight) -> Flight {
+  var later = copy flight
+  for _ in 0..watches_ahead(flight.hour) { later = after_watch(later) }
   later
 }
 
@@ -55,7 +53,10 @@ pub fn warning(flight: Flight) -> Warning? {
   // At any hour, silence means that the next watch is safe.
   claim if result is none { is_flying_or_across(after_watch(flight)) }
 
-  end = reckon(flight)
+  // At any hour, a loss within two watches is the one that's told. The table's marks rely on this.
+  claim if not is_flying_or_across(in_two_watches) { foretells(result, in_two_watches) }
+
+  end = flight_at_horizon(flight)
   if not is_lost(end) { return none }
   Warning { cause: cause_of(flight, end), hour: end.hour, terrain: end.position.terrain() }
 }

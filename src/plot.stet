@@ -11,7 +11,7 @@ import ./sights { Sight }
 import ./words { layer_heights }
 
 pub fn text(expedition: Expedition, plan: [Step]) -> Text {
-  plotted = course.reckon(expedition, plan)
+  plotted = course.try_plan(expedition, plan)
   end = plotted.flight
   outcome = match plotted.stop {
     some(:refused(step)) => return "She wouldn't have the stores for step {step}.\n"

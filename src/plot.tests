@@ -159,10 +159,11 @@ test "a plot gives the gas that would be lost at the ceiling" {
     == ["She would lose 7 m3 at the ceiling.", "She would be blown off the chart at 01:00."]
 }
 
-// A model of the reply, from the ticket's words. It gives the steps to a real expedition, and takes
-// what the crew knows from the printed table, map and warning.
+// A model of the reply, written from the rules for a plot in README.md and NOTES.md. It gives the
+// steps to a real expedition, and takes what the crew knows from the printed table, map and
+// warning.
 fn true_plot(start: Expedition, plan: [Step]) -> Text {
-  layers = winds.chart(start).lines()[1..6].reversed().map(row => "{row[1..].trim()}")
+  layers = winds.text(start).lines()[1..6].reversed().map(row => "{row[1..].trim()}")
   var real = copy start, hours = List<Flight>()
   for at, step in plan + List.filled(7, Step.wait) {
     if step is :order(order) {

@@ -19,7 +19,7 @@ pub fn status(expedition: Expedition) -> Text {
     + "Height {metres(now.height)}, over {terrain.title} ({metres(terrain.height)}).\n"
     + "Port Aurel lies {offset(now.position, land.port_aurel)}.\n"
     + stores(now)
-    + "\n{winds.chart(expedition)}\n"
+    + "\n{winds.text(expedition)}\n"
     + outlook(now)
 }
 

@@ -175,7 +175,7 @@ test "the report has the real time, height, ground and stores, and then the wind
         + "with {now.load.sand} kg of sand and {now.load.test_balloons} test balloon"
     )
 
-    expect report.ends_with("{stock}\n\n{winds.chart(moment)}\n{outlook(now)}")
+    expect report.ends_with("{stock}\n\n{winds.text(moment)}\n{outlook(now)}")
     expect report.lines().all(line => line.size <= 80)
   }
 }

@@ -26,6 +26,7 @@ spec fn after_plain_waits(start: Expedition, count: Int) -> Expedition {
   if count <= 0 { start } else { after_plain_wait(after_plain_waits(start, count - 1)) }
 }
 
+// Only claims use this. It gives them the expedition that `fly_watch` leaves, as a value.
 fn after_plain_wait(take expedition: Expedition) -> Expedition {
   expedition.fly_watch()
   expedition

@@ -18,13 +18,13 @@ const compass_points: List<Text> = [
 ]
 
 // How long a row gives her to get to its layer.
-pub type Watches = Int where 1 <= it <= 2
+pub type RowWatches = Int where 1 <= it <= 2
 
 pub type Way =
   | no_order
   | drop(Size)
-  | only_just(Size, Watches)  // The least sand, perhaps none, that does without the margin.
-  | lose(Size, Watches)       // More than the sand.
+  | only_just(Size, RowWatches)  // The least sand, perhaps none, that does without the margin.
+  | lose(Size, RowWatches)       // More than the sand.
   | vent(Size)
   | underground
   | too_cold
@@ -39,14 +39,14 @@ table Danger | word: Str | fate: Str {
 data Mark { danger: Danger, hour: Hour }
 
 // A distant layer is more than one watch's climb or fall away.
-fn watches_to(now: Flight, layer: Layer) -> Watches {
+fn watches_to(now: Flight, layer: Layer) -> RowWatches {
   above = layer.floor() + margin - now.height
   below = now.height - (layer.floor() + layer_depth - margin)
   if max(above, below) > climb_per_hour * watch_hours { 2 } else { 1 }
 }
 
 // How long the row says that its way takes.
-fn watches_for(now: Flight, layer: Layer, way: Way) -> Watches {
+fn watches_for(now: Flight, layer: Layer, way: Way) -> RowWatches {
   if way is :only_just(_, watches) | :lose(_, watches) { watches } else { watches_to(now, layer) }
 }
 
@@ -155,7 +155,7 @@ spec fn meets_aim(now: Flight, kg: Int, layer: Layer) -> Bool {
   now.trim().balance_height_after(4 * watches_to(now, layer)) + 20 * kg >= aimed_height(now, layer)
 }
 
-fn least_lift(now: Flight, layer: Layer, watches: Watches, least: Int, most: Int) -> Int? {
+fn least_lift(now: Flight, layer: Layer, watches: RowWatches, least: Int, most: Int) -> Int? {
   for lift in least..=most {
     if gets_there(now, lift, layer, watches) { return lift }
   }
@@ -170,7 +170,7 @@ fn expendable_kg(load: Load) -> Int {
 }
 
 // `lift` is the kilograms that are dropped or, if it's negative, the cubic metres that are vented.
-fn gets_there(now: Flight, lift: Int, layer: Layer, watches: Watches) -> Bool {
+fn gets_there(now: Flight, lift: Int, layer: Layer, watches: RowWatches) -> Bool {
   ground = now.position.terrain().height
   ordered = Trim { ..now.trim(), gas: now.gas + min(lift, 0), kg: now.load.kg() - max(lift, 0) }
   first = ordered.try_watch()
@@ -193,7 +193,7 @@ proof fn a_trial_comes_true(now: Flight, layer: Layer, way: Way) {
 }
 
 // A weight of sand that the trial turns down wouldn't have done in the real flight either.
-pub proof fn no_sand_is_overlooked(now: Flight, kg: Size, layer: Layer, watches: Watches) {
+pub proof fn no_sand_is_overlooked(now: Flight, kg: Size, layer: Layer, watches: RowWatches) {
   require now.ending is none and kg <= now.load.sand and not gets_there(now, kg, layer, watches)
 
   spec ground = now.position.terrain().height
@@ -273,7 +273,7 @@ fn mark_for(now: Flight, way: Way) -> Mark? {
   Mark { danger, hour: warned.hour }
 }
 
-pub fn chart(expedition: Expedition) -> Text {
+pub fn text(expedition: Expedition) -> Text {
   now = expedition.flight
   var rows: List<List<Text>> = [["", "layer (m)", "wind blows to", "to end the watch there"]]
   var marked = List<Danger>()

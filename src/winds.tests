@@ -81,7 +81,7 @@ fn follow(now: Flight, layer: Layer, advice: Str) -> Flight? {
 fn check_advice(seed: u32) {
   for moment in moments_aloft(seed) {
     now = moment.flight
-    shown = chart(moment)
+    shown = text(moment)
     for layer in Layer.all {
       row = row_at(shown, 1000 * Int(layer))
       expect row.contains(" {(1000 * Int(layer)).with_commas()}-")
@@ -147,7 +147,7 @@ fn check_reason(now: Flight, layer: Layer, advice: Str) {
 
 test "a layer is ruled out only for a true reason" {
   for moment in moments_aloft(each(usual_seeds)) {
-    shown = chart(moment)
+    shown = text(moment)
     for layer in Layer.all {
       check_reason(moment.flight, layer, advice_in(row_at(shown, 1000 * Int(layer))))
     }
@@ -203,7 +203,7 @@ fn check_thrift(now: Flight, layer: Layer, advice: Str) {
 
 test "more than the sand is asked for only when no sand would do, all through a game" {
   for moment in moments_aloft(each(usual_seeds)) {
-    shown = chart(moment)
+    shown = text(moment)
     for layer in Layer.all {
       check_thrift(moment.flight, layer, advice_in(row_at(shown, 1000 * Int(layer))))
     }
@@ -312,7 +312,7 @@ test "the advice may take all but the furs and test balloons, even to scrape int
 test "the table in README.md is the one that's shown" {
   var expedition = Expedition.start(1)
   expedition.obey(:release_test_balloon)
-  expect chart(expedition).lines() == [
+  expect text(expedition).lines() == [
     "     layer (m)  wind blows to  to end the watch there",
     "   4,000-4,999  SE  35 km/h    drop 153 (takes two watches)",
     "   3,000-3,999  S   23 km/h    drop 101",
@@ -325,7 +325,7 @@ test "the table in README.md is the one that's shown" {
 test "the marked row is her layer, and a wind that's shown is the one that would carry her" {
   for moment in moments_aloft(each(usual_seeds)) {
     now = moment.flight
-    shown = chart(moment)
+    shown = text(moment)
     next = after_hour(now)
     for layer in Layer.all {
       row = row_at(shown, 1000 * Int(layer))
