@@ -4,8 +4,8 @@ import ./expedition { Expedition }
 import ./land
 import ./load { Item }
 import ./lookout
+import ./ways
 import ./weather { Layer }
-import ./winds { Way }
 
 const sacrifices: List<Item> = [:anchor, :stove, :gramophone, :mail, :theodolite, :picnic]
 
@@ -35,7 +35,7 @@ fn heed_warning(edit expedition: Expedition) {
 fn merit(expedition: Expedition, layer: Layer) -> Int {
   now = expedition.flight
   wind = expedition.known_wind(layer) else return Int.min_value()
-  cost = match winds.way_to(now, layer) {
+  cost = match ways.way_to(now, layer) {
     :no_order => 0
     :drop(kg) | :lose(kg, _) if kg < now.load.droppable_kg() - 30 => kg
     :only_just(kg, _) => kg
@@ -54,7 +54,7 @@ fn steer(edit expedition: Expedition) {
   }
 
   best = Layer.all.max_by(layer => merit(expedition, layer)) else panic("there are layers")
-  match winds.way_to(expedition.flight, best) {
+  match ways.way_to(expedition.flight, best) {
     :drop(kg) | :only_just(kg, _) | :lose(kg, _) => lighten(edit expedition, kg)
     :vent(volume) => expedition.obey(:vent(volume))
     else => {}

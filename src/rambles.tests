@@ -5,8 +5,8 @@ import ./expedition { Expedition }
 import ./flight { Flight, Order }
 import ./load { Item }
 import ./lookout
+import ./ways
 import ./weather { Layer }
-import ./winds
 import ./land
 
 // The expedition each time that the crew could give an order, and then once it has ended.
@@ -49,7 +49,7 @@ fn whim(now: Flight, edit rng: random.Rng) -> Order? {
 // This peeks at the winds, so that some games get as far as the mountains and the coast.
 fn steer_east(now: Flight) -> Order? {
   best = Layer.all.max_by(layer => now.weather.wind(now.hour, layer).east)
-  match winds.way_to(now, try best) {
+  match ways.way_to(now, try best) {
     :drop(kg) | :only_just(kg, _) | :lose(kg, _) if kg > 0 => :drop_sand(kg)
     :vent(volume) => :vent(volume)
     else => none

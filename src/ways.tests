@@ -1,0 +1,304 @@
+import ./calendar { clock_text }
+import ./flight { Order, floating }
+import ./land { Position }
+import ./rambles { moments_aloft, usual_seeds }
+import ./typing { advice_in, row_at }
+import ./weather { Weather }
+import ./winds { advice_for }
+
+type Flown = Int where 0 <= it <= 6
+
+test "the advised order ends the watch in that layer" (seed: u32, flown: Flown, layer: Layer) {
+  var now = Flight.launch(Weather { seed })
+  now.obey(:drop_sand(80))
+  for _ in 0..flown { _ = now.fly_watch() }
+  way = way_to(now, layer)
+  match way {
+    :no_order => {}
+    :drop(kg) | :only_just(kg, _) | :lose(kg, _) => now.obey(:drop_sand(kg))
+    :vent(volume) => now.obey(:vent(volume))
+    :underground | :too_cold | :out_of_reach => panic("the west is low, and the furs are aboard")
+  }
+
+  for _ in 0..watches_for(now, layer, way) { _ = now.fly_watch() }
+  if now.ending == :blown_away { return }
+  expect layer_at(now.height) == layer
+}
+
+test "a layer that's more than a watch away is marked" {
+  now = Flight.launch(Weather { seed: 0 })
+  expect advice_for(now, :top).ends_with("(takes two watches)")
+  expect not advice_for(now, :high).contains("(")
+}
+
+test "the top layer is out of reach without furs" {
+  var now = Flight.launch(Weather { seed: 1 })
+  now.obey(:jettison(:furs))
+  expect way_to(now, :top) == :too_cold
+  expect way_to(now, :high) is :drop(_)
+}
+
+// Does as the advice says, and waits for as long as it says. Where it's to lose more than the sand,
+// belongings go first, though not the furs. It's none only if the advice gives no order.
+fn follow(now: Flight, layer: Layer, advice: Str) -> Flight? {
+  var later = copy now
+  match advice.words().list() {
+    ["just", "wait", ..] => {}
+    ["drop", kg, ..] => later.obey(:drop_sand(try kg.to_int()))
+    ["vent", volume, ..] => later.obey(:vent(try volume.to_int()))
+    ["lose", kg, ..] => {
+      target = now.load.kg() - try kg.to_int()
+      expect target < now.load.kg() - now.load.sand
+      for item in Item.all {
+        if item != :furs and later.load.kg() - later.load.sand > target {
+          later = after_order(later, :jettison(item))
+        }
+      }
+
+      rest = later.load.kg() - target
+      expect rest <= later.load.sand
+
+      // A belonging can't be split. If too much has gone, the table says how to make up for it.
+      if rest < 0 {
+        return follow(later, layer, advice_for(later, layer)) else panic("it was given up")
+      }
+
+      later.obey(:drop_sand(rest))
+    }
+    else => return none
+  }
+
+  later = after_watch(later)
+  if advice.contains("two watches)") { after_watch(later) } else { later }
+}
+
+fn check_advice(seed: u32) {
+  for moment in moments_aloft(seed) {
+    now = moment.flight
+    shown = winds.text(moment)
+    for layer in Layer.all {
+      row = row_at(shown, 1000 * Int(layer))
+      expect row.contains(" {(1000 * Int(layer)).with_commas()}-")
+      end = follow(now, layer, advice_in(row)) else continue
+      match end.ending {
+        none => expect end.height / 1000 == Int(layer)
+        // The order is chosen by the ground below her, and higher ground is left to its mark.
+        some(:grounded) => {
+          expect end.position.terrain().height > now.position.terrain().height
+          expect row.contains("more than the sand") or row.ends_with(clock_text(end.hour))
+        }
+        some(:blown_away) => {
+          expect row.contains("more than the sand")
+            or row.ends_with(" OFF at {clock_text(end.hour)}")
+        }
+        some(:arrived) => {}
+      }
+    }
+  }
+}
+
+test "the printed advice comes true all through a game" { check_advice(each(usual_seeds)) }
+
+test "the printed advice comes true in any weather" (seed: u32) { check_advice(seed) }
+
+// Whether she's there after so many watches, without meeting the ground that's below her now.
+fn is_there_after(now: Flight, layer: Layer, watches: Int) -> Bool {
+  var later = copy now
+  for _ in 0..4 * watches {
+    later = after_hour(later)
+    if later.ending is not none or later.height <= now.position.terrain().height { return false }
+  }
+
+  later.height / 1000 == Int(layer)
+}
+
+// For a distant layer, the end of either watch counts.
+fn reaches(now: Flight, layer: Layer) -> Bool {
+  any watches in 1..=watches_to(now, layer) { is_there_after(now, layer, watches) }
+}
+
+// Tries each weight of sand, with her belongings and without, and up to the whole sky's worth of
+// gas.
+fn can_reach(now: Flight, layer: Layer) -> Bool {
+  var bare = copy now
+  for item in Item.all {
+    if item != :furs { bare = after_order(bare, :jettison(item)) }
+  }
+
+  for kg in 0..=now.load.sand {
+    if [now, bare].any(start => reaches(after_order(start, :drop_sand(kg)), layer)) { return true }
+  }
+
+  any volume in 1..=250 { reaches(after_order(now, :vent(volume)), layer) }
+}
+
+fn check_reason(now: Flight, layer: Layer, advice: Str) {
+  is_underground = now.position.terrain().height >= 1000 * Int(layer) + 900
+  expect (advice == "(the ground is too high)") == is_underground
+  expect (advice == "(too cold without furs)") == (layer is :top and not now.load.has(:furs))
+  if advice == "(out of reach for now)" { expect not can_reach(now, layer) }
+}
+
+test "a layer is ruled out only for a true reason" {
+  for moment in moments_aloft(each(usual_seeds)) {
+    shown = winds.text(moment)
+    for layer in Layer.all {
+      check_reason(moment.flight, layer, advice_in(row_at(shown, 1000 * Int(layer))))
+    }
+  }
+}
+
+// Whole games seldom get into the corners, so this puts her there. The chart's middle row has every
+// height of ground that matters: the downs, the desert, the hills, the mountains and the peaks.
+test "a layer is ruled out only for a true reason over any ground, at any watch" (seed: u32) {
+  for east in [400, 1500, 1720, 1820, 1870] {
+    position = Position { east, north: 600 }
+    for hour in 0..24 by 4 {
+      for height in position.terrain().height + 100..4900 by 700 {
+        for now in [
+          floating(seed, position, height, hour),
+          floating(seed, position, height, hour, [:jettison(:furs)]),
+        ] {
+          for layer in Layer.all { check_reason(now, layer, advice_for(now, layer)) }
+        }
+      }
+    }
+  }
+}
+
+// Whether all the sand would leave her balance less than 200 m above the layer's floor or the
+// ground.
+fn aim_takes_more_than_the_sand(now: Flight, layer: Layer) -> Bool {
+  lightest = after_order(now, :drop_sand(now.load.sand))
+  lightest.trim().balance_height_after(4 * watches_to(now, layer))
+    < max(1000 * Int(layer), now.position.terrain().height) + 200
+}
+
+// Flies each weight of sand that the row says is too little.
+fn check_thrift(now: Flight, layer: Layer, advice: Str) {
+  if advice == "(the ground is too high)" or advice == "(too cold without furs)" { return }
+
+  is_short = advice.contains("more than the sand") or aim_takes_more_than_the_sand(now, layer)
+  if is_short and not advice.contains("only just") {
+    expect every kg in 0..=now.load.sand { not reaches(after_order(now, :drop_sand(kg)), layer) }
+  }
+
+  if advice.contains("only just") {
+    end = follow(now, layer, advice) else panic("it gives an order")
+    expect end.ending is not none or end.height / 1000 == Int(layer)
+    named = now.load.sand - end.load.sand
+    expect advice.starts_with(if named == 0 { "just wait (" } else { "drop {named} (" })
+    expect every kg in 0..named { not reaches(after_order(now, :drop_sand(kg)), layer) }
+    if advice.contains("two watches") {
+      expect not is_there_after(after_order(now, :drop_sand(named)), layer, 1)
+    }
+  }
+}
+
+test "more than the sand is asked for only when no sand would do, all through a game" {
+  for moment in moments_aloft(each(usual_seeds)) {
+    shown = winds.text(moment)
+    for layer in Layer.all {
+      check_thrift(moment.flight, layer, advice_in(row_at(shown, 1000 * Int(layer))))
+    }
+  }
+}
+
+type Little = Int where 0 <= it <= 60
+
+test "more than the sand is asked for only when no sand would do, wherever it runs low" (
+  seed: u32,
+  sand: Little,
+  vented: Little,
+) {
+  for east in [400, 1720, 1870] {
+    position = Position { east, north: 600 }
+    for hour in 0..24 by 4 {
+      for height in position.terrain().height + 100..4900 by 700 {
+        level = floating(seed, position, height, hour, [:drop_sand(300 - sand)])
+        sinking = after_order(level, :vent(vented))
+        for now in [sinking, after_order(sinking, :jettison(:furs))] {
+          for layer in Layer.all { check_thrift(now, layer, advice_for(now, layer)) }
+        }
+      }
+    }
+  }
+}
+
+test "the least sand is named whichever belongings are gone, and with no sand left" (
+  seed: u32,
+  sand: Little,
+  kept: List<Item>,
+) {
+  for aboard in [kept, [Item.furs], []] {
+    orders = Item.all.filter(item => not aboard.has(item)).map(item => Order.jettison(item))
+    for left in [0, sand] {
+      for hour in 0..24 by 4 {
+        for height in 200..4900 by 330 {
+          now = floating(seed, land.launch_field, height, hour, orders + [:drop_sand(300 - left)])
+          for layer in Layer.all { check_thrift(now, layer, advice_for(now, layer)) }
+        }
+      }
+    }
+  }
+}
+
+// From these heights, one watch's climb or fall only just reaches a distant layer.
+test "every kind of row is true where one watch would do for a distant layer" {
+  var one_watch_rows = List<Text>()
+  for (height, layer) in [(700, Layer.high), (1700, :top), (3300, :ground), (4300, :low)] {
+    for hour in 0..24 by 4 {
+      for sand in 0..=160 by 8 {
+        level = floating(1, land.launch_field, height, hour, [:drop_sand(300 - sand)])
+        for now in [level, after_order(level, :vent(250))] {
+          advice = advice_for(now, layer)
+          check_reason(now, layer, advice)
+          check_thrift(now, layer, advice)
+          end = follow(now, layer, advice) else continue
+          expect end.ending is none and end.height / 1000 == Int(layer)
+          if not advice.contains("two watches") { one_watch_rows.push(advice) }
+        }
+      }
+    }
+  }
+
+  for kind in ["drop", "just wait", "lose"] {
+    expect one_watch_rows.any(advice => advice.starts_with(kind))
+  }
+}
+
+// The flight after an order at the launch, and then some watches without any.
+fn drifted(seed: u32, order: Order, watches: Size) -> Flight {
+  var now = after_order(Flight.launch(Weather { seed }), order)
+  for _ in 0..watches { now = after_watch(now) }
+  now
+}
+
+test "the gas that's vented at 04:00 leaves her clear of the ground until the sun is up" {
+  now = drifted(3, :drop_sand(60), 17)
+
+  // This would leave her balance at 800 m.
+  expect follow(now, :ground, "vent 27")?.ending == :grounded
+  expect advice_for(now, :ground) == "vent 21"
+  expect after_watch(after_order(now, :vent(21))).ending is none
+}
+
+test "without the furs, the advice allows for the gas that goes at the ceiling" {
+  now = after_order(drifted(2, :drop_sand(100), 2), :jettison(:furs))
+  expect after_watch(after_order(now, :drop_sand(9))).height < 3000
+  expect advice_for(now, :high) == "drop 23"
+  expect after_watch(after_order(now, :drop_sand(23))).height >= 3000
+}
+
+test "a climb that takes more than the sand says how long it takes, or that it can't be made" {
+  now = after_order(drifted(1, :drop_sand(200), 0), :vent(200))
+  expect advice_for(now, :top) == "lose 157 kg (more than the sand, two watches)"
+  expect advice_for(after_order(now, :vent(100)), :top) == "(out of reach for now)"
+}
+
+test "the advice may take all but the furs and test balloons, even to scrape into the layer" {
+  now = after_order(drifted(1, :drop_sand(200), 0), :vent(257))
+  expect now.load.droppable_kg() == 207 + 18 + 8
+  expect advice_for(now, :top) == "lose 207 kg (more than the sand, two watches)"
+  expect advice_for(after_order(now, :vent(5)), :top) == "(out of reach for now)"
+}
