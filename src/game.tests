@@ -1,10 +1,12 @@
 import ./load { Item }
 import ./rambles { moments_aloft, usual_seeds }
 import ./calendar
-import ./typing {
-  advice_in, closing_pages, from_top_row, played, reply_to, row_at, unknown_layers, unwrapped,
-  warning_in,
-}
+import ./typing { closing_pages, played, reply_to, unknown_layers, unwrapped }
+
+// A game that has got as far as this, for tests outside this module.
+pub fn game_at(moment: Expedition) -> Game { Game { expedition: moment } }
+
+pub fn expedition_in(game: Game) -> read Expedition { game.expedition }
 
 type Amount = Int where 1 <= it <= 120
 
@@ -141,182 +143,6 @@ test "with no test balloons left, the crew isn't told that it keeps one" {
   for _ in 0..8 { expedition.obey(:release_test_balloon) }
   var game = Game { expedition }
   expect game.respond("test") == "The test balloons are all gone.\n"
-}
-
-test "the table doesn't count on test balloons, which the crew won't part with as ballast" {
-  var game = played(1, "drop 300,vent 265,test,{keep_only_the_furs},test,drop test balloons")
-  expect game.expedition.flight.load.test_balloons == 7
-  expect game.respond("look").contains("4,000-4,999  SE  35 km/h    (out of reach for now)")
-}
-
-test "over the peaks without furs, the table finds the sand that would hold her up until dusk" {
-  to_the_peaks =
-    "w,t,w,d furs,w,d 16,w,w,w,w,d 39,w,w,d 22,w,v 8,w,d 3,w,t,w,d 29,w,w,d 84,w,w,w,w,w"
-  var game = played(1523, to_the_peaks)
-  evening = game.respond("look")
-
-  _ = game.respond("drop 76")
-  expect game.respond("wait").contains("Height 3,201 m")
-  expect evening.contains("3,000-3,999  E   23 km/h    drop 76")
-}
-
-const down_line = "DOWN: with that order and no other, she would meet the ground at that hour."
-
-test "the table marks a vent that would lose the game, before the gas is gone" {
-  to_the_mountains = "w,d 112,w,w,v 28,w,t,w,d stove,w,d 26,w,v 69,w,d 60,w,v 39,w,w,v 4,w,d furs,"
-    + "w,w,d 59,w,w,d 13,w,w,d mail,w,w,w"
-  expect reply_to(2015, "{to_the_mountains},vent 109").contains("Sand alone won't")
-
-  shown = reply_to(2015, to_the_mountains)
-  expect row_at(shown, 3000).ends_with("  drop 8")
-  expect from_top_row(shown)[2..6] == [
-    "   2,000-2,999  ?              vent 13 DOWN at 03:00",
-    "   1,000-1,999  ?              vent 63 DOWN at 00:00",
-    "         0-999  ?              vent 109 (takes two watches) DOWN at 00:00",
-    down_line,
-  ]
-}
-
-test "just waiting is marked when the night would bring her down" {
-  shown = reply_to(2, "wait,wait")
-  expect row_at(shown, 0).ends_with("  just wait DOWN at 04:00")
-  expect row_at(shown, 1000).ends_with("  drop 27")
-}
-
-test "a table whose orders are all safe says nothing of coming down" {
-  shown = reply_to(1, "wait,wait")
-  expect row_at(shown, 0).ends_with("  just wait")
-  expect not shown.contains("DOWN")
-}
-
-const off_line = "OFF: with that order and no other, she would leave the chart at that hour."
-
-test "the table marks a drop that would take her off the chart, before the sand is gone" {
-  expect reply_to(13, "wait,wait,drop 27").contains("blown off the chart at 21:00.")
-
-  shown = reply_to(13, "wait,wait")
-  expect not shown.contains("WARNING") and not shown.contains("DOWN")
-  expect row_at(shown, 1000).ends_with("  drop 27 OFF at 21:00") and shown.count(" OFF at ") == 1
-  expect from_top_row(shown)[5] == off_line
-}
-
-test "a wind that isn't known can earn an OFF mark, whose line follows the DOWN line" {
-  shown = reply_to(5, "wait,wait")
-  expect from_top_row(shown)[..5].map(advice_in) == [
-    "drop 199 (takes two watches)",
-    "drop 127",
-    "drop 77 OFF at 07:00",
-    "drop 27 OFF at 21:00",
-    "just wait DOWN at 04:00",
-  ]
-  expect unknown_layers(shown) == [4000, 3000, 2000]
-  expect from_top_row(shown)[5..7] == [down_line, off_line]
-}
-
-test "the OFF line comes before the news that the winds are turning" {
-  shown = reply_to(4, "drop 120,wait 2,wait 6")
-  expect row_at(shown, 3000).ends_with("  drop 2 OFF at 13:00") and shown.count(" OFF at ") == 1
-  expect not shown.contains("DOWN") and from_top_row(shown)[5] == off_line
-  expect from_top_row(shown)[6].starts_with("The glass is moving")
-}
-
-// What to type for a row's order, if it gives one. To just wait takes no order, so there `look`
-// shows the warning that she's left with.
-fn line_for(row: Str) -> Text? {
-  match advice_in(row).words().list() {
-    ["just", "wait", ..] => "look"
-    ["drop", kg, ..] => "drop {kg}"
-    ["vent", volume, ..] => "vent {volume}"
-    else => none
-  }
-}
-
-// The mark that would foretell a reply's warning.
-fn mark_for_warning(reply: Str) -> Text? {
-  warned = try warning_in(reply)
-  if warned.is_of_edge { "OFF at {warned.time}" } else { "DOWN at {warned.time}" }
-}
-
-// This goes by the printed words alone: it types each row's order, and reads the reply.
-fn check_marks(seed: u32) {
-  for moment in moments_aloft(seed) {
-    shown = from_top_row(report.status(moment))
-    for row in shown[..5] {
-      var game = Game { expedition: moment }
-      mark = if line_for(row) is some(line) { mark_for_warning(game.respond(line)) } else { none }
-      expect row.count("DOWN") + row.count("OFF") == if mark is none { 0 } else { 1 }
-      if mark is some(words) { expect row.ends_with(" {words}") }
-    }
-
-    legend =
-      [down_line, off_line].filter(line => shown[..5].any(row => row.contains(line.cut(':').0)))
-    expect shown[5..5 + legend.size] == legend
-    expect shown.count(line => line.contains("with that order")) == legend.size
-  }
-}
-
-test "a row is marked just when its order would bring a warning, of that kind and at that hour" {
-  check_marks(each(usual_seeds))
-}
-
-test "the marks agree with the warnings in any weather" (seed: u32) { check_marks(seed) }
-
-test "the table doesn't ask for a belonging when just waiting would do" {
-  expect reply_to(1, "drop 300,vent 300,wait").contains("Height 1,072 m")
-
-  shown = reply_to(1, "drop 300,vent 300,look")
-  expect row_at(shown, 1000).ends_with("  just wait (only just)")
-  expect row_at(shown, 2000).ends_with("  lose 57 kg (more than the sand)")
-}
-
-test "the table names the least sand that would scrape into a distant layer" {
-  expect reply_to(1, "drop 150,vent 150,drop 147,wait,wait").contains("Height 4,017 m")
-
-  shown = reply_to(1, "drop 150,vent 150,look")
-  expect row_at(shown, 4000).ends_with("  drop 147 (only just, two watches)")
-  expect row_at(shown, 3000).ends_with("  drop 105")
-}
-
-test "sand that has her in a distant layer after one watch counts, though she then sinks out" {
-  expect reply_to(1, "drop 175,vent 148,wait,drop 120,wait").contains("Height 4,017 m")
-  expect row_at(reply_to(1, "drop 175,vent 148,wait"), 4000).ends_with("  drop 120 (only just)")
-}
-
-test "a distant layer's row names one watch when that takes less sand than two" {
-  expect row_at(reply_to(1, "drop 150,vent 125,wait"), 4000).ends_with("  drop 121 (only just)")
-}
-
-test "a distant layer isn't out of reach if losing belongings would end this watch there" {
-  shown = reply_to(1, "drop 285,vent 254,wait")
-  expect row_at(shown, 4000).ends_with("  lose 117 kg (more than the sand)")
-  expect row_at(shown, 3000).ends_with("  lose 77 kg (more than the sand)")
-  expect row_at(reply_to(1, "drop 300,vent 300,look"), 4000).ends_with("  (out of reach for now)")
-}
-
-const keep_only_the_furs =
-  "drop anchor,drop mail,drop gramophone,drop stove,drop theodolite,drop picnic"
-
-test "with only the furs left, the table names the least sand and not all of it" {
-  shown = reply_to(1, "{keep_only_the_furs},drop 243,vent 350,look")
-  expect row_at(shown, 2000).ends_with("  drop 48 (only just)")
-  expect row_at(shown, 1000).ends_with("  drop 8")
-}
-
-test "with only the furs left, and little sand or none, just waiting may only just do" {
-  orders = each("drop 295,vent 402", "drop 300,vent 407")
-  shown = reply_to(1, "{keep_only_the_furs},{orders},look")
-  expect row_at(shown, 1000).ends_with("  just wait (only just)")
-}
-
-test "an order that only just does is marked like any other" {
-  shown = reply_to(1, "drop 300,vent 325,wait,wait")
-  expect row_at(shown, 0).ends_with("  just wait (only just) DOWN at 00:00")
-}
-
-test "the widest row fits a terminal" {
-  shown = reply_to(1, "drop 300,wait,wait,vent 202,look")
-  expect row_at(shown, 0).ends_with("  just wait (only just, two watches) DOWN at 04:00")
-  expect shown.lines().all(line => line.size <= 80)
 }
 
 test "gas that goes at the ceiling is in the news and the log" {

@@ -1,41 +1,24 @@
 import ./calendar { clock_text }
 import ./flight { Order, floating }
+import ./game { expedition_in }
 import ./land { Position }
 import ./rambles { moments_aloft, usual_seeds }
-import ./typing { advice_in, row_at }
+import ./typing { advice_in, played, reply_to, row_at }
 import ./weather { Weather }
 import ./winds { advice_for }
 
+const keep_only_the_furs =
+  "drop anchor,drop mail,drop gramophone,drop stove,drop theodolite,drop picnic"
+
 type Flown = Int where 0 <= it <= 6
 
-test "the advised order ends the watch in that layer" (seed: u32, flown: Flown, layer: Layer) {
-  var now = Flight.launch(Weather { seed })
-  now.obey(:drop_sand(80))
-  for _ in 0..flown { _ = now.fly_watch() }
-  way = way_to(now, layer)
-  match way {
-    :no_order => {}
-    :drop(kg) | :only_just(kg, _) | :lose(kg, _) => now.obey(:drop_sand(kg))
-    :vent(volume) => now.obey(:vent(volume))
-    :underground | :too_cold | :out_of_reach => panic("the west is low, and the furs are aboard")
-  }
+type Little = Int where 0 <= it <= 60
 
-  for _ in 0..watches_for(now, layer, way) { _ = now.fly_watch() }
-  if now.ending == :blown_away { return }
-  expect layer_at(now.height) == layer
-}
-
-test "a layer that's more than a watch away is marked" {
-  now = Flight.launch(Weather { seed: 0 })
-  expect advice_for(now, :top).ends_with("(takes two watches)")
-  expect not advice_for(now, :high).contains("(")
-}
-
-test "the top layer is out of reach without furs" {
-  var now = Flight.launch(Weather { seed: 1 })
-  now.obey(:jettison(:furs))
-  expect way_to(now, :top) == :too_cold
-  expect way_to(now, :high) is :drop(_)
+// The flight after an order at the launch, and then some watches without any.
+fn drifted(seed: u32, order: Order, watches: Size) -> Flight {
+  var now = after_order(Flight.launch(Weather { seed }), order)
+  for _ in 0..watches { now = after_watch(now) }
+  now
 }
 
 // Does as the advice says, and waits for as long as it says. Where it's to lose more than the sand,
@@ -72,35 +55,6 @@ fn follow(now: Flight, layer: Layer, advice: Str) -> Flight? {
   if advice.contains("two watches)") { after_watch(later) } else { later }
 }
 
-fn check_advice(seed: u32) {
-  for moment in moments_aloft(seed) {
-    now = moment.flight
-    shown = winds.text(moment)
-    for layer in Layer.all {
-      row = row_at(shown, 1000 * Int(layer))
-      expect row.contains(" {(1000 * Int(layer)).with_commas()}-")
-      end = follow(now, layer, advice_in(row)) else continue
-      match end.ending {
-        none => expect end.height / 1000 == Int(layer)
-        // The order is chosen by the ground below her, and higher ground is left to its mark.
-        some(:grounded) => {
-          expect end.position.terrain().height > now.position.terrain().height
-          expect row.contains("more than the sand") or row.ends_with(clock_text(end.hour))
-        }
-        some(:blown_away) => {
-          expect row.contains("more than the sand")
-            or row.ends_with(" OFF at {clock_text(end.hour)}")
-        }
-        some(:arrived) => {}
-      }
-    }
-  }
-}
-
-test "the printed advice comes true all through a game" { check_advice(each(usual_seeds)) }
-
-test "the printed advice comes true in any weather" (seed: u32) { check_advice(seed) }
-
 // Whether she's there after so many watches, without meeting the ground that's below her now.
 fn is_there_after(now: Flight, layer: Layer, watches: Int) -> Bool {
   var later = copy now
@@ -132,12 +86,100 @@ fn can_reach(now: Flight, layer: Layer) -> Bool {
   any volume in 1..=250 { reaches(after_order(now, :vent(volume)), layer) }
 }
 
+// Whether all the sand would leave her balance less than 200 m above the layer's floor or the
+// ground.
+fn aim_takes_more_than_the_sand(now: Flight, layer: Layer) -> Bool {
+  lightest = after_order(now, :drop_sand(now.load.sand))
+  lightest.trim().balance_height_after(4 * watches_to(now, layer))
+    < max(1000 * Int(layer), now.position.terrain().height) + 200
+}
+
+fn check_advice(seed: u32) {
+  for moment in moments_aloft(seed) {
+    now = moment.flight
+    shown = winds.text(moment)
+    for layer in Layer.all {
+      row = row_at(shown, 1000 * Int(layer))
+      expect row.contains(" {(1000 * Int(layer)).with_commas()}-")
+      end = follow(now, layer, advice_in(row)) else continue
+      match end.ending {
+        none => expect end.height / 1000 == Int(layer)
+        // The order is chosen by the ground below her, and higher ground is left to its mark.
+        some(:grounded) => {
+          expect end.position.terrain().height > now.position.terrain().height
+          expect row.contains("more than the sand") or row.ends_with(clock_text(end.hour))
+        }
+        some(:blown_away) => {
+          expect row.contains("more than the sand")
+            or row.ends_with(" OFF at {clock_text(end.hour)}")
+        }
+        some(:arrived) => {}
+      }
+    }
+  }
+}
+
 fn check_reason(now: Flight, layer: Layer, advice: Str) {
   is_underground = now.position.terrain().height >= 1000 * Int(layer) + 900
   expect (advice == "(the ground is too high)") == is_underground
   expect (advice == "(too cold without furs)") == (layer is :top and not now.load.has(:furs))
   if advice == "(out of reach for now)" { expect not can_reach(now, layer) }
 }
+
+// Flies each weight of sand that the row says is too little.
+fn check_thrift(now: Flight, layer: Layer, advice: Str) {
+  if advice == "(the ground is too high)" or advice == "(too cold without furs)" { return }
+
+  is_short = advice.contains("more than the sand") or aim_takes_more_than_the_sand(now, layer)
+  if is_short and not advice.contains("only just") {
+    expect every kg in 0..=now.load.sand { not reaches(after_order(now, :drop_sand(kg)), layer) }
+  }
+
+  if advice.contains("only just") {
+    end = follow(now, layer, advice) else panic("it gives an order")
+    expect end.ending is not none or end.height / 1000 == Int(layer)
+    named = now.load.sand - end.load.sand
+    expect advice.starts_with(if named == 0 { "just wait (" } else { "drop {named} (" })
+    expect every kg in 0..named { not reaches(after_order(now, :drop_sand(kg)), layer) }
+    if advice.contains("two watches") {
+      expect not is_there_after(after_order(now, :drop_sand(named)), layer, 1)
+    }
+  }
+}
+
+test "the advised order ends the watch in that layer" (seed: u32, flown: Flown, layer: Layer) {
+  var now = Flight.launch(Weather { seed })
+  now.obey(:drop_sand(80))
+  for _ in 0..flown { _ = now.fly_watch() }
+  way = way_to(now, layer)
+  match way {
+    :no_order => {}
+    :drop(kg) | :only_just(kg, _) | :lose(kg, _) => now.obey(:drop_sand(kg))
+    :vent(volume) => now.obey(:vent(volume))
+    :underground | :too_cold | :out_of_reach => panic("the west is low, and the furs are aboard")
+  }
+
+  for _ in 0..watches_for(now, layer, way) { _ = now.fly_watch() }
+  if now.ending == :blown_away { return }
+  expect layer_at(now.height) == layer
+}
+
+test "a layer that's more than a watch away is marked" {
+  now = Flight.launch(Weather { seed: 0 })
+  expect advice_for(now, :top).ends_with("(takes two watches)")
+  expect not advice_for(now, :high).contains("(")
+}
+
+test "the top layer is out of reach without furs" {
+  var now = Flight.launch(Weather { seed: 1 })
+  now.obey(:jettison(:furs))
+  expect way_to(now, :top) == :too_cold
+  expect way_to(now, :high) is :drop(_)
+}
+
+test "the printed advice comes true all through a game" { check_advice(each(usual_seeds)) }
+
+test "the printed advice comes true in any weather" (seed: u32) { check_advice(seed) }
 
 test "a layer is ruled out only for a true reason" {
   for moment in moments_aloft(each(usual_seeds)) {
@@ -166,35 +208,6 @@ test "a layer is ruled out only for a true reason over any ground, at any watch"
   }
 }
 
-// Whether all the sand would leave her balance less than 200 m above the layer's floor or the
-// ground.
-fn aim_takes_more_than_the_sand(now: Flight, layer: Layer) -> Bool {
-  lightest = after_order(now, :drop_sand(now.load.sand))
-  lightest.trim().balance_height_after(4 * watches_to(now, layer))
-    < max(1000 * Int(layer), now.position.terrain().height) + 200
-}
-
-// Flies each weight of sand that the row says is too little.
-fn check_thrift(now: Flight, layer: Layer, advice: Str) {
-  if advice == "(the ground is too high)" or advice == "(too cold without furs)" { return }
-
-  is_short = advice.contains("more than the sand") or aim_takes_more_than_the_sand(now, layer)
-  if is_short and not advice.contains("only just") {
-    expect every kg in 0..=now.load.sand { not reaches(after_order(now, :drop_sand(kg)), layer) }
-  }
-
-  if advice.contains("only just") {
-    end = follow(now, layer, advice) else panic("it gives an order")
-    expect end.ending is not none or end.height / 1000 == Int(layer)
-    named = now.load.sand - end.load.sand
-    expect advice.starts_with(if named == 0 { "just wait (" } else { "drop {named} (" })
-    expect every kg in 0..named { not reaches(after_order(now, :drop_sand(kg)), layer) }
-    if advice.contains("two watches") {
-      expect not is_there_after(after_order(now, :drop_sand(named)), layer, 1)
-    }
-  }
-}
-
 test "more than the sand is asked for only when no sand would do, all through a game" {
   for moment in moments_aloft(each(usual_seeds)) {
     shown = winds.text(moment)
@@ -203,8 +216,6 @@ test "more than the sand is asked for only when no sand would do, all through a 
     }
   }
 }
-
-type Little = Int where 0 <= it <= 60
 
 test "more than the sand is asked for only when no sand would do, wherever it runs low" (
   seed: u32,
@@ -267,13 +278,6 @@ test "every kind of row is true where one watch would do for a distant layer" {
   }
 }
 
-// The flight after an order at the launch, and then some watches without any.
-fn drifted(seed: u32, order: Order, watches: Size) -> Flight {
-  var now = after_order(Flight.launch(Weather { seed }), order)
-  for _ in 0..watches { now = after_watch(now) }
-  now
-}
-
 test "the gas that's vented at 04:00 leaves her clear of the ground until the sun is up" {
   now = drifted(3, :drop_sand(60), 17)
 
@@ -301,4 +305,65 @@ test "the advice may take all but the furs and test balloons, even to scrape int
   expect now.load.droppable_kg() == 207 + 18 + 8
   expect advice_for(now, :top) == "lose 207 kg (more than the sand, two watches)"
   expect advice_for(after_order(now, :vent(5)), :top) == "(out of reach for now)"
+}
+
+test "the table doesn't count on test balloons, which the crew won't part with as ballast" {
+  var game = played(1, "drop 300,vent 265,test,{keep_only_the_furs},test,drop test balloons")
+  expect expedition_in(game).flight.load.test_balloons == 7
+  expect game.respond("look").contains("4,000-4,999  SE  35 km/h    (out of reach for now)")
+}
+
+test "over the peaks without furs, the table finds the sand that would hold her up until dusk" {
+  to_the_peaks =
+    "w,t,w,d furs,w,d 16,w,w,w,w,d 39,w,w,d 22,w,v 8,w,d 3,w,t,w,d 29,w,w,d 84,w,w,w,w,w"
+  var game = played(1523, to_the_peaks)
+  evening = game.respond("look")
+
+  _ = game.respond("drop 76")
+  expect game.respond("wait").contains("Height 3,201 m")
+  expect evening.contains("3,000-3,999  E   23 km/h    drop 76")
+}
+
+test "the table doesn't ask for a belonging when just waiting would do" {
+  expect reply_to(1, "drop 300,vent 300,wait").contains("Height 1,072 m")
+
+  shown = reply_to(1, "drop 300,vent 300,look")
+  expect row_at(shown, 1000).ends_with("  just wait (only just)")
+  expect row_at(shown, 2000).ends_with("  lose 57 kg (more than the sand)")
+}
+
+test "the table names the least sand that would scrape into a distant layer" {
+  expect reply_to(1, "drop 150,vent 150,drop 147,wait,wait").contains("Height 4,017 m")
+
+  shown = reply_to(1, "drop 150,vent 150,look")
+  expect row_at(shown, 4000).ends_with("  drop 147 (only just, two watches)")
+  expect row_at(shown, 3000).ends_with("  drop 105")
+}
+
+test "sand that has her in a distant layer after one watch counts, though she then sinks out" {
+  expect reply_to(1, "drop 175,vent 148,wait,drop 120,wait").contains("Height 4,017 m")
+  expect row_at(reply_to(1, "drop 175,vent 148,wait"), 4000).ends_with("  drop 120 (only just)")
+}
+
+test "a distant layer's row names one watch when that takes less sand than two" {
+  expect row_at(reply_to(1, "drop 150,vent 125,wait"), 4000).ends_with("  drop 121 (only just)")
+}
+
+test "a distant layer isn't out of reach if losing belongings would end this watch there" {
+  shown = reply_to(1, "drop 285,vent 254,wait")
+  expect row_at(shown, 4000).ends_with("  lose 117 kg (more than the sand)")
+  expect row_at(shown, 3000).ends_with("  lose 77 kg (more than the sand)")
+  expect row_at(reply_to(1, "drop 300,vent 300,look"), 4000).ends_with("  (out of reach for now)")
+}
+
+test "with only the furs left, the table names the least sand and not all of it" {
+  shown = reply_to(1, "{keep_only_the_furs},drop 243,vent 350,look")
+  expect row_at(shown, 2000).ends_with("  drop 48 (only just)")
+  expect row_at(shown, 1000).ends_with("  drop 8")
+}
+
+test "with only the furs left, and little sand or none, just waiting may only just do" {
+  orders = each("drop 295,vent 402", "drop 300,vent 407")
+  shown = reply_to(1, "{keep_only_the_furs},{orders},look")
+  expect row_at(shown, 1000).ends_with("  just wait (only just)")
 }

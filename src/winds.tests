@@ -1,6 +1,6 @@
 import ./flight { after_hour }
 import ./rambles { moments_aloft, usual_seeds }
-import ./typing { row_at }
+import ./typing { reply_to, row_at }
 
 // What a layer's row says, before any mark.
 pub fn advice_for(now: Flight, layer: Layer) -> Text {
@@ -54,4 +54,10 @@ test "each point of the compass names the way that the air goes" {
   east = (40.0 * angle.sin()).round().to_int_clamped(-40, 40)
   north = (40.0 * angle.cos()).round().to_int_clamped(-40, 40)
   expect describe(Wind { east, north }).words().first() == points[at]
+}
+
+test "the widest row fits a terminal" {
+  shown = reply_to(1, "drop 300,wait,wait,vent 202,look")
+  expect row_at(shown, 0).ends_with("  just wait (only just, two watches) DOWN at 04:00")
+  expect shown.lines().all(line => line.size <= 80)
 }
