@@ -131,6 +131,16 @@ test "an order that can't be carried out spends nothing" {
   expect game.expedition.flight == Game(1).expedition.flight
 }
 
+test "a belonging goes overboard once, by whichever name it's called" {
+  var game = Game(1)
+  reply = game.respond("drop basket")
+  expect reply.starts_with(
+    "The picnic basket finally goes overboard, with the plum cake still uncut."
+  )
+  expect reply.contains("Load 1,088 kg")
+  expect game.respond("drop picnic") == "You have already dropped the picnic basket.\n"
+}
+
 test "a test balloon isn't spent on winds that are known" {
   var game = Game(1)
   expect game.opening().count("km/h") == 1

@@ -1,6 +1,6 @@
 import ./load { Item }
 import ./rambles { ramble, usual_seeds }
-import ./typing { unwrapped }
+import ./typing { reply_to, unwrapped }
 
 test "the log has each watch's position and stores, and what went overboard" {
   var expedition = Expedition.start(1)
@@ -42,6 +42,19 @@ test "the printed log has the real figures of every watch, and each belonging th
     expected = if end.flight.load.has(item) { 0 } else { 1 }
     expect remarks.count("The {item.title} went overboard ({item.kg} kg).") == expected
   }
+}
+
+test "the log remarks on each wonder and new region, but not on the downs where she began" {
+  printed = reply_to(1, "test,drop 51,wait 3,vent 20,wait 6,log")
+  for (row, remark) in [
+    ("  2  08:00 ", "Sighted the Chalk Hare."),
+    ("  2  16:00 ", "Reached the Murmuring Wood."),
+  ] {
+    from_row = printed.cut_text(row).1 else panic("there's no such row")
+    expect from_row.lines()[1].trim() == remark
+  }
+
+  expect not printed.contains("Barley Downs")
 }
 
 test "the log names the amounts that were ordered" (kg: u8, volume: u8) {

@@ -71,6 +71,12 @@ test "a count that's turned down takes no time, and `wait 1` is `wait`" {
   expect game.respond("wait 1") == reply_to(1, "wait")
 }
 
+test "the word `the` is ignored before a count" {
+  reply = reply_to(1, "wait the 2")
+  expect reply == reply_to(1, "wait 2")
+  expect reports_in(reply) == ["Day 1, 16:00"] and reply.contains("Height 1,122 m")
+}
+
 test "six watches with no news read like the last of six plain waits, and fill the log" {
   reply = reply_to(1, "test,drop 30,wait 6")
   expect reply == reply_to(1, "test,drop 30,w,w,w,w,w,w")

@@ -1,4 +1,5 @@
 import ./rambles { moments_aloft, usual_seeds }
+import ./typing { reply_to }
 
 test "the map shows the track, the balloon and the port" {
   var expedition = Expedition.start(1)
@@ -9,6 +10,18 @@ test "the map shows the track, the balloon and the port" {
   lines = text(expedition).lines()
   expect lines[7] == "|~~...o@......ttttt=======::::::::::n^^A^^nnn,,,,,,,,,,,,,,#P#~~~|"
   expect lines[8].starts_with("|~~.oo...")
+}
+
+test "the map ends with its key, in any weather" (seed: u32) {
+  expect reply_to(seed, "map").lines().last_items(7) == [
+    "North is up. A character is 50 km wide and 80 km tall.",
+    "@ you   o your track   P Port Aurel   ? a rumoured wonder   * one you've seen",
+    "~ Outer Sea, 0 m                   . Barley Downs, 100 m",
+    "t Murmuring Wood, 300 m            = Lake Ilmarin, 200 m",
+    ": Glass Desert, 400 m              n Goatherd Hills, 900 m",
+    "^ Sawtooth Range, 2,000 m          A White Teeth, 3,200 m",
+    ", Heron Fens, 100 m                # Amber Coast, 0 m",
+  ]
 }
 
 test "a balloon that has left the chart isn't drawn on it" {

@@ -107,3 +107,13 @@ test "an order that only just does is marked like any other" {
   shown = reply_to(1, "drop 300,vent 325,wait,wait")
   expect row_at(shown, 0).ends_with("  just wait (only just) DOWN at 00:00")
 }
+
+test "a row may name a layer that she only falls through, and its mark tells of the danger" {
+  falling = reply_to(1, "drop 125,wait,vent 350,look")
+  expect row_at(falling, 0).ends_with("  just wait (only just) DOWN at 18:00")
+  expect row_at(falling, 1000).ends_with("  lose 235 kg (more than the sand)")
+
+  later = reply_to(1, "drop 125,wait,vent 350,look,wait")
+  expect later.contains("Height 860 m")
+  expect row_at(later, 0).ends_with("  lose 205 kg (more than the sand)")
+}

@@ -367,3 +367,13 @@ test "with only the furs left, and little sand or none, just waiting may only ju
   shown = reply_to(1, "{keep_only_the_furs},{orders},look")
   expect row_at(shown, 1000).ends_with("  just wait (only just)")
 }
+
+test "a loss that ends this watch in a distant layer may be all that she can spare, but no more" {
+  noon = "drop 285,vent 259,wait"
+  expect row_at(reply_to(1, noon), 4000).ends_with("  lose 122 kg (more than the sand)")
+  expect row_at(reply_to(1, "drop 285,vent 260,wait"), 4000).ends_with("  (out of reach for now)")
+
+  expect reply_to(1, noon).contains("Load 817 kg, with 15 kg of sand")
+  stripped = reply_to(1, "{noon},drop 15,{keep_only_the_furs},wait")
+  expect stripped.contains("Height 4,004 m") and stripped.contains("Load 695 kg")
+}
