@@ -7,7 +7,21 @@ import ./land { Terrain }
 // The last watch that begins before nightfall.
 pub const evening_watch = 16
 
-pub type Cause = cooling | high_ground | too_heavy | edge_of_chart
+// How she would be lost: to the ground, or over the chart's edge. `mark` ends a row of the table,
+// and `fate` explains it below the rows, in this order. A plot says that she would be in this
+// `state`.
+pub table Danger | mark: Str | fate: Str         | state: Str {
+  down           | "DOWN"    | "meet the ground" | "DOWN"
+  off            | "OFF"     | "leave the chart" | "OFF the chart"
+}
+
+// Why she would be lost. The marks, a plot and the advice all go by the `danger` that's given here.
+pub table Cause | danger: Danger {
+  cooling       | :down
+  high_ground   | :down
+  too_heavy     | :down
+  edge_of_chart | :off
+}
 
 pub data Warning { cause: Cause, hour: Hour, terrain: Terrain }
 

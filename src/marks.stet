@@ -1,15 +1,9 @@
 // Marks a row of the table whose order would bring a warning.
 import ./calendar { Hour }
 import ./flight { Flight, after_order }
-import ./lookout
+import ./lookout { Danger }
 import ./ways { Way, after_following }
 import ./weather { Layer }
-
-// What a row's order may be marked with. The lines that explain them are printed in this order.
-pub table Danger | word: Str | fate: Str {
-  down           | "DOWN"    | "meet the ground"
-  off            | "OFF"     | "leave the chart"
-}
 
 pub data Mark { danger: Danger, hour: Hour }
 
@@ -45,10 +39,5 @@ pub fn mark_for(now: Flight, way: Way) -> Mark? {
   }
 
   warned = try lookout.warning(try after_giving(now, way))
-  danger: Danger = match warned.cause {
-    :cooling | :high_ground | :too_heavy => :down
-    :edge_of_chart => :off
-  }
-
-  Mark { danger, hour: warned.hour }
+  Mark { danger: warned.cause.danger, hour: warned.hour }
 }

@@ -85,10 +85,5 @@ fn stop_line(hour: Hour, doubt: Doubt) -> Text {
 
 fn warning_line(warning: Warning?) -> Text {
   warned = warning else return ""
-  fate = match warned.cause {
-    :cooling | :high_ground | :too_heavy => "DOWN"
-    :edge_of_chart => "OFF the chart"
-  }
-
-  "With no more orders, she would be {fate} at {clock_text(warned.hour)}.\n"
+  "With no more orders, she would be {warned.cause.danger.state} at {clock_text(warned.hour)}.\n"
 }

@@ -34,7 +34,7 @@ pub fn outlook(now: Flight) -> Text {
   heights = lookout.expected_watches(now).map(expected_height).join(", ")
   var text = paragraph("Expect {heights}.")
   if lookout.warning(now) is some(warning) {
-    text.add(paragraph("WARNING: {danger(warning)} {advice(now, warning)}"))
+    text.add(paragraph("WARNING: {describe_cause(warning)} {advice(now, warning)}"))
   } else if time_of_day(now.hour) == lookout.evening_watch {
     text.add("Night falls at {calendar.nightfall}:00. The cooling won't bring her down.\n")
   }
@@ -53,7 +53,7 @@ fn expected_height(later: Flight) -> Text {
   "{place} at {clock_text(later.hour)}"
 }
 
-fn danger(warning: Warning) -> Text {
+fn describe_cause(warning: Warning) -> Text {
   place = "{warning.terrain.title} at {clock_text(warning.hour)}"
   match warning.cause {
     :cooling => "The night's cooling will bring her down in {place}."
@@ -64,9 +64,14 @@ fn danger(warning: Warning) -> Text {
 }
 
 fn advice(now: Flight, warning: Warning) -> Text {
-  // Naming a weight here would do the player's steering, with winds that they haven't measured.
-  if warning.cause is :edge_of_chart { return "Find another wind." }
+  match warning.cause.danger {
+    :down => sand_advice(now)
+    // Naming a weight here would do the player's steering, with winds that they haven't measured.
+    :off => "Find another wind."
+  }
+}
 
+fn sand_advice(now: Flight) -> Text {
   safe = "keep her safe until {clock_text(lookout.horizon(now.hour))}"
   if lookout.sand_needed(now) is some(kg) { return "Dropping {kg} kg of sand would {safe}." }
   "Sand alone won't {safe}. Try another wind, or type load to see what else could go."

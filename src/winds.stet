@@ -3,7 +3,8 @@ import unicode
 import ./calendar { clock_text }
 import ./expedition { Expedition }
 import ./flight { Flight }
-import ./marks { Danger, mark_for }
+import ./lookout { Danger }
+import ./marks { mark_for }
 import ./ways { Way, watches_for, way_to }
 import ./weather { Layer, Wind, layer_at }
 import ./words { layer_heights }
@@ -21,7 +22,7 @@ pub fn text(expedition: Expedition) -> Text {
     way = way_to(now, layer)
     var advice = describe_way(now, layer, way)
     if mark_for(now, way) is some(mark) {
-      advice.add(" {mark.danger.word} at {clock_text(mark.hour)}")
+      advice.add(" {mark.danger.mark} at {clock_text(mark.hour)}")
       marked.push(mark.danger)
     }
 
@@ -36,7 +37,7 @@ pub fn text(expedition: Expedition) -> Text {
   var text = unicode.format_table(rows, [:left, :right])
   for danger in Danger.all {
     if not marked.has(danger) { continue }
-    text.add("{danger.word}: with that order and no other, she would {danger.fate} at that hour.\n")
+    text.add("{danger.mark}: with that order and no other, she would {danger.fate} at that hour.\n")
   }
 
   if weather.is_turning(now.hour) {
