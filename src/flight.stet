@@ -2,6 +2,7 @@
 import ./calendar { Hour, watch_hours }
 import ./land { Position }
 import ./load { Item, Load, is_no_more }
+import ./shortage { Shortage }
 import ./trim { Trim, is_valved, metres_per_kg, toward }
 import ./weather { Weather, Wind, layer_at }
 
@@ -61,8 +62,6 @@ pub fn Flight.ceiling(self) -> Int {
 
 pub type Order = drop_sand(Size) | jettison(Item) | vent(Size) | release_test_balloon
 
-pub data NotEnoughGas {}
-
 // An order takes no time. She answers it over the hours that follow.
 pub fn Flight.obey(edit self, order: Order) {
   claim self == Flight { ..old self, gas: @gas, load: @load }
@@ -95,7 +94,7 @@ pub fn Flight.obey(edit self, order: Order) {
   match order {
     :drop_sand(kg) => @load.drop_sand(kg)
     :jettison(item) => @load.jettison(item)
-    :vent(volume) => @gas = Gas.of(@gas - volume) else fail NotEnoughGas {}
+    :vent(volume) => @gas = Gas.of(@gas - volume) else fail Shortage.gas(@gas)
     :release_test_balloon => @load.release_test_balloon()
   }
 }

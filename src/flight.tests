@@ -61,7 +61,7 @@ test "the crew valves off gas at the ceiling, which is lower without furs" {
 
 test "with no gas she comes down" {
   var flight = launched()
-  expect flight.obey(:vent(gas_at_launch + 1)) fails NotEnoughGas {}
+  expect flight.obey(:vent(gas_at_launch + 1)) fails Shortage.gas(1145)
   flight.obey(:vent(gas_at_launch))
   _ = flight.fly_watch()
   expect (flight.ending, flight.hour, flight.height) == (some(:grounded), 2, 100)

@@ -12,7 +12,6 @@ import ./plot
 import ./report
 import ./score
 import ./story
-import ./winds
 
 pub type Game { expedition: Expedition, has_quit: Bool = false }
   claim every method {
@@ -50,6 +49,7 @@ pub fn Game.respond(edit self, line: Str) -> Text {
   if line.is_blank() { return prompt }
   given = command.parse(line) catch mistake { return "{mistake.message}\n" }
   match given {
+    :order(:release_test_balloon) => @release_test_balloon()
     :order(order) => @give_order(order)
     :wait(watches) => @wait(watches)
     :plot(plan) => plot.text(@expedition, plan)
@@ -66,15 +66,18 @@ pub fn Game.respond(edit self, line: Str) -> Text {
 }
 
 fn Game.give_order(edit self, order: Order) -> Text {
-  is_test = order is :release_test_balloon
-  if is_test and @expedition.flight.load.test_balloons > 0 and not @expedition.has_more_to_learn() {
-    return story.nothing_to_learn
-  }
-
-  @expedition.obey(order) catch _ { return story.refusal(order, @expedition.flight) }
+  @expedition.obey(order) catch shortage { return story.refusal(shortage) }
   now = @expedition.flight
-  sighting = if is_test { "\n{winds.text(@expedition)}\n" } else { "" }
-  story.order_done(order) + report.stores(now) + sighting + report.outlook(now)
+  story.order_done(order) + report.stores(now) + report.outlook(now)
+}
+
+fn Game.release_test_balloon(edit self) -> Text {
+  // A crew with none left can't be told that it keeps one, so its order goes on to be refused.
+  has_one = @expedition.flight.load.test_balloons > 0
+  if has_one and not @expedition.has_more_to_learn() { return story.nothing_to_learn }
+
+  @expedition.obey(:release_test_balloon) catch shortage { return story.refusal(shortage) }
+  story.order_done(:release_test_balloon) + report.prospects(@expedition)
 }
 
 fn Game.wait(edit self, watches: WaitCount) -> Text {

@@ -2,7 +2,7 @@
 // tested in files of their own.
 import ./load { Item }
 import ./rambles { moments_aloft, usual_seeds }
-import ./typing { played }
+import ./typing { played, reply_to }
 
 // A game that has got as far as this, for tests outside this module.
 pub fn game_at(moment: Expedition) -> Game { Game { expedition: moment } }
@@ -129,6 +129,12 @@ test "an order that can't be carried out spends nothing" {
   var game = Game(1)
   expect game.respond(line).starts_with(reply)
   expect game.expedition.flight == Game(1).expedition.flight
+}
+
+test "a refusal names what's left by then" {
+  expect reply_to(1, "drop 40,drop 261")
+    == "You have 260 kg of sand. Type load to see what else could go.\n"
+  expect reply_to(1, "wait,vent 5,vent 1139") == "The envelope holds only 1,138 m3.\n"
 }
 
 test "a belonging goes overboard once, by whichever name it's called" {

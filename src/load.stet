@@ -1,4 +1,5 @@
 // What the balloon carries. Every weight is a whole number of kilograms, so the sums are exact.
+import ./shortage { Shortage }
 
 pub const sand_at_launch = 300
 pub const test_balloons_at_launch = 8
@@ -75,14 +76,12 @@ pub fn Load.entries(self) -> List<Entry> {
   entries
 }
 
-pub type Shortage = sand | test_balloons | item(Item)
-
 pub fn Load.drop_sand(edit self, kg: Size) {
   claim fails == (kg > old @sand)
   claim if fails { self == old self } else { @kg() == (old self).kg() - kg }
   claim if succeeds { self == Load { ..old self, sand: old @sand - kg } }
 
-  if kg > @sand { fail Shortage.sand }
+  if kg > @sand { fail Shortage.sand(@sand) }
   @sand -= kg
 }
 

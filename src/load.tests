@@ -11,9 +11,9 @@ test "an item goes overboard only once" {
 
 test "the last of the sand can be dropped, and no more" {
   var load = Load.full()
-  expect load.drop_sand(301) fails Shortage.sand
+  expect load.drop_sand(301) fails Shortage.sand(300)
   load.drop_sand(300)
-  expect load.drop_sand(1) fails Shortage.sand
+  expect load.drop_sand(1) fails Shortage.sand(0)
   expect load.kg() == 802
 }
 

@@ -18,9 +18,12 @@ pub fn status(expedition: Expedition) -> Text {
   "== Day {day(now.hour)}, {clock_text(now.hour)}: the {watch} watch, {sky} ==\n"
     + "Height {metres(now.height)}, over {terrain.title} ({metres(terrain.height)}).\n"
     + "Port Aurel lies {offset(now.position, land.port_aurel)}.\n"
-    + stores(now)
-    + "\n{winds.text(expedition)}\n"
-    + outlook(now)
+    + prospects(expedition)
+}
+
+// All that the next order is chosen by: the stores, the table of winds and the outlook.
+pub fn prospects(expedition: Expedition) -> Text {
+  stores(expedition.flight) + "\n{winds.text(expedition)}\n" + outlook(expedition.flight)
 }
 
 pub fn stores(now: Flight) -> Text {

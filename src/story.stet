@@ -4,6 +4,7 @@ import ./flight { Ending, Flight, Order }
 import ./land { Terrain }
 import ./load { Item }
 import ./score
+import ./shortage { Shortage }
 import ./words { metres, paragraph }
 
 pub fn opening(seed: u32) -> Text {
@@ -80,12 +81,12 @@ pub fn order_done(order: Order) -> Text {
   })
 }
 
-pub fn refusal(order: Order, now: Flight) -> Text {
-  paragraph(match order {
-    :drop_sand(_) => "You have {now.load.sand} kg of sand. Type load to see what else could go."
-    :jettison(item) => "You have already dropped the {item.title}."
-    :vent(_) => "The envelope holds only {now.gas.with_commas()} m3."
-    :release_test_balloon => "The test balloons are all gone."
+pub fn refusal(shortage: Shortage) -> Text {
+  paragraph(match shortage {
+    :sand(left) => "You have {left} kg of sand. Type load to see what else could go."
+    :item(item) => "You have already dropped the {item.title}."
+    :gas(left) => "The envelope holds only {left.with_commas()} m3."
+    :test_balloons => "The test balloons are all gone."
   })
 }
 
