@@ -36,10 +36,10 @@ fn merit(expedition: Expedition, layer: Layer) -> Int {
   now = expedition.flight
   wind = expedition.known_wind(layer) else return Int.min_value()
   cost = match ways.way_to(now, layer) {
-    :no_order => 0
-    :drop(kg) | :lose(kg, _) if kg < now.load.droppable_kg() - 30 => kg
+    :no_order(_) => 0
+    :drop(kg, _) | :lose(kg, _) if kg < now.load.droppable_kg() - 30 => kg
     :only_just(kg, _) => kg
-    :vent(volume) => volume
+    :vent(volume, _) => volume
     else => return Int.min_value()
   }
 
@@ -55,8 +55,8 @@ fn steer(edit expedition: Expedition) {
 
   best = Layer.all.max_by(layer => merit(expedition, layer)) else panic("there are layers")
   match ways.way_to(expedition.flight, best) {
-    :drop(kg) | :only_just(kg, _) | :lose(kg, _) => lighten(edit expedition, kg)
-    :vent(volume) => expedition.obey(:vent(volume))
+    :drop(kg, _) | :only_just(kg, _) | :lose(kg, _) => lighten(edit expedition, kg)
+    :vent(volume, _) => expedition.obey(:vent(volume))
     else => {}
   }
 }

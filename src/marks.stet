@@ -3,16 +3,15 @@ import ./calendar { Hour }
 import ./flight { Flight, after_order }
 import ./lookout { Danger }
 import ./ways { Way, after_following }
-import ./weather { Layer }
 
 pub data Mark { danger: Danger, hour: Hour }
 
 // The flight once a row's order has been given, or none if the row gives no order.
 fn after_giving(now: Flight, way: Way) -> Flight? {
   match way {
-    :no_order => now
-    :drop(kg) | :only_just(kg, _) => after_order(now, :drop_sand(kg))
-    :vent(volume) => after_order(now, :vent(volume))
+    :no_order(_) => now
+    :drop(kg, _) | :only_just(kg, _) => after_order(now, :drop_sand(kg))
+    :vent(volume, _) => after_order(now, :vent(volume))
     :lose(_, _) | :underground | :too_cold | :out_of_reach => none
   }
 }
@@ -31,11 +30,9 @@ pub fn mark_for(now: Flight, way: Way) -> Mark? {
   }
 
   // No order loses her on the way to its layer without a mark that says how and when.
-  claim every layer: Layer {
-    if after_following(now, layer, way) returns some(end) {
-      (if end.ending == :grounded { result == Mark { danger: :down, hour: end.hour } })
-        and if end.ending == :blown_away { result == Mark { danger: :off, hour: end.hour } }
-    }
+  claim if after_following(now, way) returns some(end) {
+    (if end.ending == :grounded { result == Mark { danger: :down, hour: end.hour } })
+      and if end.ending == :blown_away { result == Mark { danger: :off, hour: end.hour } }
   }
 
   warned = try lookout.warning(try after_giving(now, way))

@@ -50,8 +50,8 @@ fn whim(now: Flight, edit rng: random.Rng) -> Order? {
 fn steer_east(now: Flight) -> Order? {
   best = Layer.all.max_by(layer => now.weather.wind(now.hour, layer).east)
   match ways.way_to(now, try best) {
-    :drop(kg) | :only_just(kg, _) | :lose(kg, _) if kg > 0 => :drop_sand(kg)
-    :vent(volume) => :vent(volume)
+    :drop(kg, _) | :only_just(kg, _) | :lose(kg, _) if kg > 0 => :drop_sand(kg)
+    :vent(volume, _) => :vent(volume)
     else => none
   }
 }

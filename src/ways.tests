@@ -68,7 +68,7 @@ fn is_there_after(now: Flight, layer: Layer, watches: Int) -> Bool {
 
 // For a distant layer, the end of either watch counts.
 fn reaches(now: Flight, layer: Layer) -> Bool {
-  any watches in 1..=watches_to(now, layer) { is_there_after(now, layer, watches) }
+  any watches in 1..=distance_to(now, layer).watches { is_there_after(now, layer, watches) }
 }
 
 // Tries each weight of sand, with her belongings and without, and up to the whole sky's worth of
@@ -90,7 +90,7 @@ fn can_reach(now: Flight, layer: Layer) -> Bool {
 // ground.
 fn aim_takes_more_than_the_sand(now: Flight, layer: Layer) -> Bool {
   lightest = after_order(now, :drop_sand(now.load.sand))
-  lightest.trim().balance_height_after(4 * watches_to(now, layer))
+  lightest.trim().balance_height_after(4 * distance_to(now, layer).watches)
     < max(1000 * Int(layer), now.position.terrain().height) + 200
 }
 
@@ -151,15 +151,16 @@ test "the advised order ends the watch in that layer" (seed: u32, flown: Flown, 
   var now = Flight.launch(Weather { seed })
   now.obey(:drop_sand(80))
   for _ in 0..flown { _ = now.fly_watch() }
-  way = way_to(now, layer)
-  match way {
-    :no_order => {}
-    :drop(kg) | :only_just(kg, _) | :lose(kg, _) => now.obey(:drop_sand(kg))
-    :vent(volume) => now.obey(:vent(volume))
+  (order, count) = match way_to(now, layer) {
+    :no_order(watches) => (Order.drop_sand(0), watches)
+    :drop(kg, watches) | :only_just(kg, watches) | :lose(kg, watches) =>
+      (Order.drop_sand(kg), watches)
+    :vent(volume, watches) => (Order.vent(volume), watches)
     :underground | :too_cold | :out_of_reach => panic("the west is low, and the furs are aboard")
   }
 
-  for _ in 0..watches_for(now, layer, way) { _ = now.fly_watch() }
+  now.obey(order)
+  for _ in 0..count { _ = now.fly_watch() }
   if now.ending == :blown_away { return }
   expect layer_at(now.height) == layer
 }
@@ -174,7 +175,7 @@ test "the top layer is out of reach without furs" {
   var now = Flight.launch(Weather { seed: 1 })
   now.obey(:jettison(:furs))
   expect way_to(now, :top) == :too_cold
-  expect way_to(now, :high) is :drop(_)
+  expect way_to(now, :high) is :drop(_, _)
 }
 
 test "the printed advice comes true all through a game" { check_advice(each(usual_seeds)) }

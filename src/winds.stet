@@ -2,10 +2,9 @@
 import unicode
 import ./calendar { clock_text }
 import ./expedition { Expedition }
-import ./flight { Flight }
 import ./lookout { Danger }
 import ./marks { mark_for }
-import ./ways { Way, watches_for, way_to }
+import ./ways { RowWatches, Way, way_to }
 import ./weather { Layer, Wind, layer_at }
 import ./words { layer_heights }
 
@@ -20,7 +19,7 @@ pub fn text(expedition: Expedition) -> Text {
   var marked = List<Danger>()
   for _, layer in reverse Layer.all {
     way = way_to(now, layer)
-    var advice = describe_way(now, layer, way)
+    var advice = describe_way(way)
     if mark_for(now, way) is some(mark) {
       advice.add(" {mark.danger.mark} at {clock_text(mark.hour)}")
       marked.push(mark.danger)
@@ -47,21 +46,29 @@ pub fn text(expedition: Expedition) -> Text {
   text
 }
 
-fn describe_way(now: Flight, layer: Layer, way: Way) -> Text {
-  takes_two = watches_for(now, layer, way) == 2
-  delay = if takes_two { " (takes two watches)" } else { "" }
-  and_delay = if takes_two { ", two watches" } else { "" }
+fn describe_way(way: Way) -> Text {
   match way {
-    :no_order => "just wait{delay}"
-    :drop(kg) => "drop {kg}{delay}"
-    :only_just(0, _) => "just wait (only just{and_delay})"
-    :only_just(kg, _) => "drop {kg} (only just{and_delay})"
-    :lose(kg, _) => "lose {kg} kg (more than the sand{and_delay})"
-    :vent(volume) => "vent {volume}{delay}"
+    :no_order(watches) => "just wait{delay(watches)}"
+    :drop(kg, watches) => "drop {kg}{delay(watches)}"
+    :vent(volume, watches) => "vent {volume}{delay(watches)}"
+    :only_just(0, watches) => "just wait (only just{and_delay(watches)})"
+    :only_just(kg, watches) => "drop {kg} (only just{and_delay(watches)})"
+    :lose(kg, watches) => "lose {kg} kg (more than the sand{and_delay(watches)})"
     :underground => "(the ground is too high)"
     :too_cold => "(too cold without furs)"
     :out_of_reach => "(out of reach for now)"
   }
+}
+
+table delay(watches: RowWatches) -> Str {
+  1 => ""
+  2 => " (takes two watches)"
+}
+
+// The same, inside brackets that are already open.
+table and_delay(watches: RowWatches) -> Str {
+  1 => ""
+  2 => ", two watches"
 }
 
 fn describe(wind: Wind) -> Text {

@@ -1,11 +1,9 @@
-import ./flight { after_hour }
+import ./flight { Flight, after_hour }
 import ./rambles { moments_aloft, usual_seeds }
 import ./typing { reply_to, row_at }
 
 // What a layer's row says, before any mark.
-pub fn advice_for(now: Flight, layer: Layer) -> Text {
-  describe_way(now, layer, way_to(now, layer))
-}
+pub fn advice_for(now: Flight, layer: Layer) -> Text { describe_way(way_to(now, layer)) }
 
 expect describe(Wind { east: 30, north: 0 }) == "E   30 km/h"
 expect describe(Wind { east: 0, north: -9 }) == "S    9 km/h"
