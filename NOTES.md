@@ -46,7 +46,6 @@ None.
 - After a watch that loses gas at the ceiling, even the last, its news begins with its total, seepage
   not counted, and the ceiling that held. The log has a row for every watch, and has that total as the
   first remark under the row that ends the watch.
-- The flight ends as soon as she's over the Amber Coast, at any height.
 - A wonder is seen from within 100 km. The Chalk Hare, the Drowned City and the Stone Fleet need
   daylight.
 
@@ -55,14 +54,13 @@ None.
 - Where it names sand, it says until what hour that keeps her safe, since the danger may only be put off.
 
 ### The table
-- It aims 200 m inside a layer and above the ground below her now, so over the hills it rules out the
-  lowest layer. The aim also counts as taking more than the sand if every order that would meet it
-  fails on the way, at the ground or her ceiling.
-- For a layer that's two watches away, "only just" counts the end of either watch, even if she would
-  then leave the layer or come down. So a row may name a layer that she only falls through, and its
-  mark tells of the danger.
-- `lose N kg` goes by the second watch for such a layer, and only where that's out of reach does it name
-  the least loss that ends this watch there.
+- Its aim is also 200 m above the ground below her now, so over the hills it rules out the lowest layer.
+  The aim counts as taking more than the sand if every order that would meet it fails on the way, at the
+  ground or her ceiling.
+- An "only just" row may name a layer that she would then leave, or only falls through. Its mark tells of
+  any danger.
+- For a layer that's two watches away, `lose N kg` goes by the second watch. Only where that's out of
+  reach does it name the least loss that ends this watch there.
 - A layer is "out of reach" if losing the sand and every belonging but the furs wouldn't have her
   there in time, and no smaller loss would end this watch in a layer that's two watches away.
 - A row is marked even if its wind is `?`, which stays hidden, and a marked order can still be given.

@@ -10,7 +10,7 @@ expect describe(Wind { east: 0, north: -9 }) == "S    9 km/h"
 expect describe(Wind { east: -12, north: 5 }) == "WNW 13 km/h"
 expect describe(Wind { east: -1, north: 20 }) == "N   20 km/h"
 
-test "the table in README.md is the one that's shown" {
+test "the table has a heading, and a row for each layer from the top down" {
   var expedition = Expedition.start(1)
   expedition.obey(:release_test_balloon)
   expect text(expedition).lines() == [
