@@ -102,12 +102,15 @@ fn Game.wait(edit self, watches: WaitCount) -> Text {
   for flown in 0..watches {
     invariant @expedition.flight == after_wait(start, flown)
     invariant not is_cut_short(start, @expedition.flight)
-    invariant @expedition.log.size == old @expedition.log.size + flown
-    invariant identical(@expedition, after_plain_waits(old @expedition, flown))
     invariant was_warned or lookout.warning(@expedition.flight) returns _
 
+    // Each watch adds one entry, which is how the claim above counts the watches that were flown.
+    invariant @expedition.log.size == old @expedition.log.size + flown
+
+    // So far, this wait has left just what plain waits would.
+    invariant identical(@expedition, after_plain_waits(old @expedition, flown))
+
     @expedition.fly_watch()
-    prove @expedition.log.size == old @expedition.log.size + flown + 1
     prove identical(@expedition, after_plain_waits(old @expedition, flown + 1))
     proof the_rest_is_not_flown(start, flown + 1, watches)
     news.add(story.news(@expedition))
